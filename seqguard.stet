@@ -41,3 +41,64 @@ pub fn Config.new(width: Int, tolerance: u64, max_repeats: u64) -> Config fails 
   if tolerance > largest_counter / 2 { fail :tolerance_above(largest_counter / 2) }
   Config { width, tolerance, max_repeats, largest_counter }
 }
+
+// Only an ok frame should be acted on.
+pub type Verdict =
+  | ok              // It's new, and any gap before it is within the tolerance.
+  | repeated        // It has the newest frame's counter, and that many repeats are tolerated.
+  | wrong_sequence  // It's late, it's one repeat too many, or its counter doesn't fit the width.
+  | lost            // It's new, but the gap before it is past the tolerance.
+
+// `missing` counts the frames that were skipped just before this one.
+pub data Outcome { verdict: Verdict, missing: u64 = 0 }
+
+// The state of one connection. It's a plain value, so it can be kept or copied without the heap.
+pub type Receiver {
+  pub readonly config: Config,
+  pub readonly has_started: Bool,  // Whether there has been a first frame to count from.
+  pub readonly expected: u64,      // The counter that's next in order.
+  pub readonly repeats: u64,       // How many repeats of the newest frame have been tolerated.
+}
+  claim @expected <= @config.largest_counter and @repeats <= @config.max_repeats
+
+pub fn Receiver.new(config: Config) -> Receiver {
+  claim result.config == config and not result.has_started and result.repeats == 0
+
+  Receiver { config, has_started: false, expected: 0, repeats: 0 }
+}
+
+// The full state machine, which defines what every frame means.
+pub fn Receiver.classify_in_full(edit self, counter: u64) -> Outcome {
+  claim never allocates
+  claim never frees
+  claim terminates
+  claim @config == old @config
+  claim (result.verdict is :lost) == (result.missing > @config.tolerance)
+
+  largest = @config.largest_counter
+  if counter > largest { return Outcome { verdict: :wrong_sequence } }
+
+  skipped = if @has_started { @config.steps_between(@expected, counter) } else { 0 }
+
+  // Skipping all but one of a lap leads back to the newest frame.
+  if skipped == largest {
+    if @repeats == @config.max_repeats { return Outcome { verdict: :wrong_sequence } }
+    @repeats += 1
+    return Outcome { verdict: :repeated }
+  }
+
+  // A late frame mustn't move the receiver back, or the old frames after it would look new.
+  if skipped > largest / 2 { return Outcome { verdict: :wrong_sequence } }
+
+  @has_started = true
+  @expected = if counter == largest { 0 } else { counter + 1 }
+  @repeats = 0
+  Outcome { verdict: if skipped > @config.tolerance { :lost } else { :ok }, missing: skipped }
+}
+
+// How many times a counter has to step forward, wrapping if need be, to get from `from` to `to`.
+fn Config.steps_between(self, from: u64, to: u64) -> u64 {
+  require from <= @largest_counter, to <= @largest_counter
+
+  if from <= to { to - from } else { @largest_counter - from + to + 1 }
+}

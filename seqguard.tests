@@ -19,3 +19,67 @@ test "the tolerance has to be under half a lap" {
 
 expect "{ConfigError.width_out_of_range(65)}" == "a counter is 1 to 64 bits wide, not 65"
 expect "{ConfigError.tolerance_above(7)}" == "the tolerance can be at most 7 at this width"
+
+// Each outcome is a word, followed by its missing count if it has one.
+fn story(config: Config, counters: [u64]) -> Text {
+  var receiver = Receiver(config), words = List<Text>()
+  for counter in counters {
+    Outcome { verdict, missing } = receiver.classify_in_full(counter)
+    words.push(if missing == 0 { "{verdict.name}" } else { "{verdict.name}+{missing}" })
+  }
+
+  words.join(" ")
+}
+
+test "the first frame may have any counter" {
+  expect story(Config(4, 0, 0), [each(u64(0), 1, 9, 15)]) == "ok"
+}
+
+test "zero after the largest counter is in order at every width" {
+  config = Config(each(1..=64), 0, 0)
+  expect story(config, [config.largest_counter - 1, config.largest_counter, 0, 1]) == "ok ok ok ok"
+}
+
+test "a gap is ok up to the tolerance, and lost past it" {
+  expect story(Config(4, 2, 0), [0, 2, 5, 9, 10]) == "ok ok+1 ok+2 lost+3 ok"
+  expect story(Config(4, 0, 0), [0, 2]) == "ok lost+1"
+}
+
+test "a gap is counted across the wrap" {
+  expect story(Config(4, 2, 0), [14, 1]) == "ok ok+2"
+  expect story(Config(64, 2, 0), [0xffff_ffff_ffff_fffe, 2]) == "ok lost+3"
+}
+
+test "half a lap ahead is a gap, and any further is behind" {
+  expect story(Config(4, 2, 0), [0, 8]) == "ok lost+7"
+  expect story(Config(4, 7, 0), [0, 8]) == "ok ok+7"
+  expect story(Config(4, 7, 0), [0, 9]) == "ok wrong_sequence"
+  expect story(Config(64, 0, 0), [0, 0x8000_0000_0000_0000]) == "ok lost+9223372036854775807"
+  expect story(Config(64, 0, 0), [0, 0x8000_0000_0000_0001]) == "ok wrong_sequence"
+}
+
+test "repeats are tolerated up to the limit, which starts again with each new frame" {
+  expect story(Config(4, 0, 0), [3, 3]) == "ok wrong_sequence"
+  expect story(Config(4, 0, 1), [3, 3, 3, 3, 4, 4, 9, 9])
+    == "ok repeated wrong_sequence wrong_sequence ok repeated lost+4 repeated"
+}
+
+test "a late frame doesn't give a stuck sender more repeats" {
+  expect story(Config(4, 0, 1), [3, 3, 2, 3]) == "ok repeated wrong_sequence wrong_sequence"
+}
+
+test "a replayed run is refused, and the stream then carries on" {
+  expect story(Config(8, 0, 0), [9, 6, 7, 10]) == "ok wrong_sequence wrong_sequence ok"
+}
+
+test "an outage of half a lap or more is wrong-sequence until the counter comes round" {
+  expect story(Config(3, 1, 1), [0, 6, 7, 0, 1]) == "ok wrong_sequence wrong_sequence repeated ok"
+}
+
+test "a counter that doesn't fit the width is refused, and changes nothing" {
+  expect story(Config(4, 0, 0), [16, 15, 16, 0]) == "wrong_sequence ok wrong_sequence ok"
+}
+
+test "a counter of one bit is a toggle" {
+  expect story(Config(1, 0, 1), [1, 0, 0, 0, 1]) == "ok ok repeated wrong_sequence ok"
+}
