@@ -3,6 +3,8 @@
 
 pub module
 
+part short_path
+
 // A panic would stop a controller in the middle of its cycle.
 must not panic
 

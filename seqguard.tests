@@ -24,7 +24,7 @@ expect "{ConfigError.tolerance_above(7)}" == "the tolerance can be at most 7 at 
 fn story(config: Config, counters: [u64]) -> Text {
   var receiver = Receiver(config), words = List<Text>()
   for counter in counters {
-    Outcome { verdict, missing } = receiver.classify_in_full(counter)
+    Outcome { verdict, missing } = receiver.classify(counter)
     words.push(if missing == 0 { "{verdict.name}" } else { "{verdict.name}+{missing}" })
   }
 
