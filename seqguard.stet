@@ -98,6 +98,13 @@ pub fn Receiver.classify_in_full(edit self, counter: u64) -> Outcome {
   Outcome { verdict: if skipped > @config.tolerance { :lost } else { :ok }, missing: skipped }
 }
 
+// Steps the full state machine through a batch, frame by frame.
+pub fn Receiver.classify_batch_in_full(edit self, counters: [u64], edit outcomes: [Outcome]) {
+  require outcomes.size == counters.size
+
+  for at, counter in counters { outcomes[at] = @classify_in_full(counter) }
+}
+
 // How many times a counter has to step forward, wrapping if need be, to get from `from` to `to`.
 fn Config.steps_between(self, from: u64, to: u64) -> u64 {
   require from <= @largest_counter, to <= @largest_counter

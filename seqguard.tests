@@ -83,3 +83,21 @@ test "a counter that doesn't fit the width is refused, and changes nothing" {
 test "a counter of one bit is a toggle" {
   expect story(Config(1, 0, 1), [1, 0, 0, 0, 1]) == "ok ok repeated wrong_sequence ok"
 }
+
+test "an empty batch changes nothing" {
+  var receiver = Receiver(Config(4, 0, 0)), outcomes = List<Outcome>()
+  receiver.classify_batch([], edit outcomes)
+  expect receiver == Receiver(Config(4, 0, 0))
+}
+
+test "a batch finds one skipped frame wherever it is" {
+  gap_at = each(1..20)
+  counters = List.filled_by(20, i => u64((if i < gap_at { i } else { i + 1 }) % 16))
+  var receiver = Receiver(Config(4, 0, 0))
+  var outcomes = List.filled(20, Outcome { verdict: :repeated })
+  receiver.classify_batch(counters, edit outcomes)
+
+  expect outcomes[gap_at] == Outcome { verdict: :lost, missing: 1 }
+  expect outcomes.count(outcome => outcome == Outcome { verdict: :ok }) == 19
+  expect receiver.expected == 5
+}

@@ -66,3 +66,25 @@ test "each frame gets the model's outcome" (
     expect receiver.classify(counter) == model.classify(counter)
   }
 }
+
+test "a stream gets the model's outcomes, however it's cut into batches" (
+  width: Width,
+  tolerance: Few,
+  max_repeats: Few,
+  traffic: List<Traffic>,
+  batch_size: u8,
+) {
+  var model = Model(width, tolerance, max_repeats)
+  var batched = Receiver(Config(width, u64(model.tolerance), u64(max_repeats)))
+  var stepped = copy batched
+  for batch in counters_of(traffic, model.lap).chunks(Int(batch_size) + 1) {
+    var outcomes = List.filled(batch.size, Outcome { verdict: :lost })
+    batched.classify_batch(batch, edit outcomes)
+    for at, counter in batch {
+      expect outcomes[at] == model.classify(counter)
+      _ = stepped.classify_in_full(counter)
+    }
+
+    expect batched == stepped
+  }
+}
