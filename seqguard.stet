@@ -101,6 +101,9 @@ pub fn Receiver.classify_in_full(edit self, counter: u64) -> Outcome {
 // Steps the full state machine through a batch, frame by frame.
 pub fn Receiver.classify_batch_in_full(edit self, counters: [u64], edit outcomes: [Outcome]) {
   require outcomes.size == counters.size
+  claim never allocates
+  claim never frees
+  claim terminates
 
   for at, counter in counters { outcomes[at] = @classify_in_full(counter) }
 }
