@@ -22,7 +22,7 @@ fn compare(frames: Size, fault_percent: Int) {
   report = timing.run((edit bench) => {
     bench.time("full machine", inputs, counters => {
       var receiver = Receiver(config)
-      receiver.classify_batch_in_full(counters, edit outcomes)
+      receiver.classify_batch_in_full(counters, edit outcomes[..counters.size])
       receiver
     })
 
@@ -34,7 +34,7 @@ fn compare(frames: Size, fault_percent: Int) {
 
     bench.time("classify_batch", inputs, counters => {
       var receiver = Receiver(config)
-      receiver.classify_batch(counters, edit outcomes)
+      receiver.classify_batch(counters, edit outcomes[..counters.size])
       receiver
     })
   })
