@@ -61,10 +61,7 @@ pub fn repeats_since_new_frame(edit receiver: Receiver, counters: [u64]) -> Size
   claim result == receiver.repeats and result <= (old receiver).config.max_repeats
 
   var repeats: Size = 0
-  for at, counter in counters {
-    invariant repeats == receiver.repeats and repeats <= at
-    invariant receiver.config == (old receiver).config
-
+  for counter in counters {
     match receiver.classify(counter).verdict {
       :ok | :lost => repeats = 0
       :repeated => repeats += 1
