@@ -3,7 +3,9 @@
 
 pub module
 
-part short_path
+import hint
+
+part short_path, faults
 
 // A panic would stop a controller in the middle of its cycle.
 must not panic

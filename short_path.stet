@@ -8,13 +8,13 @@ const block_size = 8
 
 // Says what a frame means, and updates the receiver.
 pub inline fn Receiver.classify(edit self, counter: u64) -> Outcome {
-  claim same as Receiver.classify_in_full
+  tested claim same as Receiver.classify_in_full
   claim never allocates
   claim never frees
   claim terminates
 
   // A receiver that hasn't started takes any counter, so it needs no test of its own here.
-  if counter != @expected { return @classify_in_full(counter) }
+  if counter != @expected { return @classify_unexpected(counter) }
 
   @accept_in_order(1)
   Outcome { verdict: :ok }
@@ -24,7 +24,7 @@ pub inline fn Receiver.classify(edit self, counter: u64) -> Outcome {
 // `outcomes[i]`. The caller provides the room, so that no cycle has to allocate.
 pub simd fn Receiver.classify_batch(edit self, counters: [u64], edit outcomes: [Outcome]) {
   require outcomes.size == counters.size
-  claim same as Receiver.classify_batch_in_full
+  tested claim same as Receiver.classify_batch_in_full
   claim never allocates
   claim never frees
   claim terminates
