@@ -11,6 +11,75 @@ fn Receiver.classify_unexpected(edit self, counter: u64) -> Outcome {
   if @has_started { @step(counter) } else { @classify_in_full(counter) }
 }
 
+// Visiting one break takes about as long as stepping through this many frames.
+const frames_per_break = 3
+
+// Classifies a window whose outcomes are all ok so far, by visiting only its breaks.
+simd fn Receiver.correct_window(edit self, counters: [u64], edit outcomes: [Outcome]) {
+  require outcomes.size == counters.size
+  proved require block_size < counters.size <= window_size
+  proved require every i in 0..outcomes.size { outcomes[i] == Outcome { verdict: :ok } }
+  tested claim same as Receiver.classify_batch_in_full
+
+  hint.no_inline()
+  if not @has_started { return @classify_each(counters, edit outcomes) }
+
+  size = counters.size
+  var breaks = @find_breaks(counters)
+  if breaks.count_ones() * frames_per_break > size { return @step_through(counters, edit outcomes) }
+
+  // Bit 0 of `breaks` is always for the frame at `at`.
+  var at: Size = 0
+  while breaks != 0 {
+    run = breaks.trailing_zeros()
+    @pass_over(run)
+    at += run
+    outcomes[at] = @step(counters[at])
+    at += 1
+
+    // A refused frame leaves the receiver where it was, so the next one has to be compared again.
+    // Past the end there's no next one, and `min` only saves a branch.
+    is_break = (at < size) & (counters[min(at, size - 1)] != @expected)
+    breaks = ((breaks >> run >> 1) & ~u64(1)) | u64(is_break)
+  }
+
+  @pass_over(size - at)
+}
+
+// Sets bit i if frame i is a break: a first frame that isn't the expected one, or a later one whose
+// counter doesn't follow the one before it. Its blocks overlap as `classify_window`'s do.
+inline fn Receiver.find_breaks(self, counters: [u64]) -> u64 {
+  require block_size < counters.size <= window_size
+
+  var breaks = u64(counters[0] != @expected)
+  for block in 0..window_size / block_size {
+    at = min(block * block_size + 1, counters.size - block_size)
+    var differences = [u64(0); block_size]
+    for k in 0..block_size {
+      differences[k] = counters[at + k] ^ @config.counter_after(counters[at + k - 1])
+    }
+
+    breaks |= u64(nonzero_lanes(differences)) << at
+  }
+
+  breaks
+}
+
+// Accepts a run of frames that are in order, which may be empty.
+inline fn Receiver.pass_over(edit self, frames: Size) {
+  @expected = @expected_after(u64(frames))
+  @repeats = if frames == 0 { @repeats } else { 0 }
+}
+
+fn Receiver.step_through(edit self, counters: [u64], edit outcomes: [Outcome]) {
+  require outcomes.size == counters.size
+  proved require @has_started
+  tested claim same as Receiver.classify_batch_in_full
+
+  hint.no_inline()
+  for at, counter in counters { outcomes[at] = @step(counter) }
+}
+
 // The full state machine with no branches: each `if` only chooses between two ready values.
 inline fn Receiver.step(edit self, counter: u64) -> Outcome {
   proved require @has_started

@@ -3,8 +3,11 @@
 
 part of seqguard
 
-// A batch is tested this many frames at a time, which is two AVX2 vectors of counters.
+// A block of counters fills one AVX-512 vector, or two for AVX2.
 const block_size = 8
+
+// A batch is tested this many frames at a time.
+const window_size = 64
 
 // Says what a frame means, and updates the receiver.
 pub inline fn Receiver.classify(edit self, counter: u64) -> Outcome {
@@ -29,69 +32,67 @@ pub simd fn Receiver.classify_batch(edit self, counters: [u64], edit outcomes: [
   claim never frees
   claim terminates
 
-  var at: Size = 0
-  while at + block_size <= counters.size {
-    invariant self == Receiver.classify_batch_in_full.after(at).self
-    invariant outcomes == Receiver.classify_batch_in_full.after(at).outcomes
-
-    if @is_block_in_order(counters, at) {
-      // Each counter in the block follows the one before, so the full machine accepts each in turn.
-      prove every i in at..at + block_size { counters[i] == @expected_after(u64(i - at)) }
-      prove @expected_after(0) == @expected
-      prove every i in at..at + block_size {
-        counters[i] <= @config.largest_counter
-          and @expected_after(u64(i + 1 - at))
-            == if counters[i] == @config.largest_counter { 0 } else { counters[i] + 1 }
-      } by {
-        mask_wraps(@config, @expected, u64(i - at))
-      }
-
-      prove every i in at + 1..at + block_size + 1 {
-        Receiver.classify_batch_in_full.after(i).self == Receiver {
-          ..self,
-          has_started: true,
-          expected: @expected_after(u64(i - at)),
-          repeats: 0,
-        }
-      }
-
-      for i in at..at + block_size {
-        invariant outcomes == Receiver.classify_batch_in_full.after(i).outcomes
-
-        outcomes[i] = Outcome { verdict: :ok }
-      }
-
-      @accept_in_order(block_size)
-    } else {
-      for i in at..at + block_size {
-        invariant self == Receiver.classify_batch_in_full.after(i).self
-        invariant outcomes == Receiver.classify_batch_in_full.after(i).outcomes
-
-        outcomes[i] = @classify(counters[i])
-      }
-    }
-
-    at += block_size
-  }
-
-  for i in at..counters.size {
-    invariant self == Receiver.classify_batch_in_full.after(i).self
-    invariant outcomes == Receiver.classify_batch_in_full.after(i).outcomes
-
-    outcomes[i] = @classify(counters[i])
+  if counters.size <= window_size {
+    @classify_window(counters, edit outcomes)
+  } else {
+    @classify_windows(counters, edit outcomes)
   }
 }
 
-// It doesn't stop at the first difference, so that the loop becomes vector instructions.
-inline fn Receiver.is_block_in_order(self, counters: [u64], at: Size) -> Bool {
-  require at + block_size <= counters.size
-  claim if result {
-    every k in 0..block_size { counters[at + k] == @expected_after(u64(k)) }
+// Here and below, `no_inline` spares a clean batch from saving the registers that a loop needs.
+simd fn Receiver.classify_windows(edit self, counters: [u64], edit outcomes: [Outcome]) {
+  require outcomes.size == counters.size
+  tested claim same as Receiver.classify_batch_in_full
+
+  hint.no_inline()
+  for start in 0..counters.size by window_size {
+    end = min(start + window_size, counters.size)
+    @classify_window(counters[start..end], edit outcomes[start..end])
+  }
+}
+
+inline fn Receiver.classify_window(edit self, counters: [u64], edit outcomes: [Outcome]) {
+  require outcomes.size == counters.size
+  proved require counters.size <= window_size
+  tested claim same as Receiver.classify_batch_in_full
+
+  if counters.size <= block_size { return @classify_each(counters, edit outcomes) }
+
+  // This always does a whole window's blocks, and those that would pass the end go over the last
+  // frames again. That's quicker than a loop whose length the processor can't predict.
+  var differences = [u64(0); block_size]
+  for block in 0..window_size / block_size {
+    at = min(block * block_size, counters.size - block_size)
+    for k in 0..block_size {
+      differences[k] |= counters[at + k] ^ @expected_after(u64(at + k))
+    }
+
+    outcomes[at..at + block_size].fill(Outcome { verdict: :ok })
   }
 
-  var differences: u64 = 0
-  for k in 0..block_size { differences |= counters[at + k] ^ @expected_after(u64(k)) }
-  differences == 0
+  if nonzero_lanes(differences) == 0 {
+    @accept_in_order(u64(counters.size))
+  } else {
+    @correct_window(counters, edit outcomes)
+  }
+}
+
+fn Receiver.classify_each(edit self, counters: [u64], edit outcomes: [Outcome]) {
+  require outcomes.size == counters.size
+  tested claim same as Receiver.classify_batch_in_full
+
+  hint.no_inline()
+  for at, counter in counters { outcomes[at] = @classify(counter) }
+}
+
+// Sets bit k if `row[k]` isn't zero, which takes one vector comparison.
+inline fn nonzero_lanes(row: [u64; block_size]) -> u8 {
+  var lanes: u8 = 0
+  for k in 0..block_size {
+    lanes |= if row[k] != 0 { u8(1) << k } else { 0 }
+  }
+
+  lanes
 }
 
 inline fn Receiver.accept_in_order(edit self, frames: u64) {
@@ -103,13 +104,4 @@ inline fn Receiver.accept_in_order(edit self, frames: u64) {
 // The counter that will be next once this many more frames have arrived in order.
 inline fn Receiver.expected_after(self, frames: u64) -> u64 {
   (@expected +% frames) & @config.largest_counter
-}
-
-// Masking a sum wraps it just as the full state machine's comparison does.
-proof fn mask_wraps(config: Config, start: u64, frames: u64) {
-  spec largest = config.largest_counter
-  spec counter = (start +% frames) & largest
-
-  claim counter <= largest
-  claim (start +% (frames +% 1)) & largest == if counter == largest { 0 } else { counter + 1 }
 }
