@@ -5,7 +5,7 @@ pub module
 
 import hint
 
-part short_path, faults
+part short_path, faults, lemmas
 
 // A panic would stop a controller in the middle of its cycle.
 must not panic
@@ -103,11 +103,18 @@ pub fn Receiver.classify_in_full(edit self, counter: u64) -> Outcome {
 // Steps the full state machine through a batch, frame by frame.
 pub fn Receiver.classify_batch_in_full(edit self, counters: [u64], edit outcomes: [Outcome]) {
   require outcomes.size == counters.size
+  claim self == (old self).state_after(counters, counters.size)
+  claim every i in 0..counters.size { outcomes[i] == (old self).outcome_at(counters, i) }
   claim never allocates
   claim never frees
   claim terminates
 
-  for at, counter in counters { outcomes[at] = @classify_in_full(counter) }
+  for at, counter in counters {
+    invariant self == (old self).state_after(counters, at)
+    invariant every i in 0..at { outcomes[i] == (old self).outcome_at(counters, i) }
+
+    outcomes[at] = @classify_in_full(counter)
+  }
 }
 
 // How many times a counter has to step forward, wrapping if need be, to get from `from` to `to`.

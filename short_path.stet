@@ -11,7 +11,7 @@ const window_size = 64
 
 // Says what a frame means, and updates the receiver.
 pub inline fn Receiver.classify(edit self, counter: u64) -> Outcome {
-  tested claim same as Receiver.classify_in_full
+  claim same as Receiver.classify_in_full
   claim never allocates
   claim never frees
   claim terminates
@@ -27,7 +27,7 @@ pub inline fn Receiver.classify(edit self, counter: u64) -> Outcome {
 // `outcomes[i]`. The caller provides the room, so that no cycle has to allocate.
 pub simd fn Receiver.classify_batch(edit self, counters: [u64], edit outcomes: [Outcome]) {
   require outcomes.size == counters.size
-  tested claim same as Receiver.classify_batch_in_full
+  claim same as Receiver.classify_batch_in_full
   claim never allocates
   claim never frees
   claim terminates
@@ -42,11 +42,18 @@ pub simd fn Receiver.classify_batch(edit self, counters: [u64], edit outcomes: [
 // Here and below, `no_inline` spares a clean batch from saving the registers that a loop needs.
 simd fn Receiver.classify_windows(edit self, counters: [u64], edit outcomes: [Outcome]) {
   require outcomes.size == counters.size
-  tested claim same as Receiver.classify_batch_in_full
+  claim self == (old self).state_after(counters, counters.size)
+  claim every i in 0..counters.size { outcomes[i] == (old self).outcome_at(counters, i) }
 
   hint.no_inline()
   for start in 0..counters.size by window_size {
+    invariant self == (old self).state_after(counters, min(start, counters.size))
+    invariant every i in 0..min(start, counters.size) {
+      outcomes[i] == (old self).outcome_at(counters, i)
+    }
+
     end = min(start + window_size, counters.size)
+    proof slice_agrees(old self, counters, start, end)
     @classify_window(counters[start..end], edit outcomes[start..end])
   }
 }
@@ -54,7 +61,8 @@ simd fn Receiver.classify_windows(edit self, counters: [u64], edit outcomes: [Ou
 inline fn Receiver.classify_window(edit self, counters: [u64], edit outcomes: [Outcome]) {
   require outcomes.size == counters.size
   proved require counters.size <= window_size
-  tested claim same as Receiver.classify_batch_in_full
+  claim self == (old self).state_after(counters, counters.size)
+  claim every i in 0..counters.size { outcomes[i] == (old self).outcome_at(counters, i) }
 
   if counters.size <= block_size { return @classify_each(counters, edit outcomes) }
 
@@ -62,24 +70,53 @@ inline fn Receiver.classify_window(edit self, counters: [u64], edit outcomes: [O
   // frames again. That's quicker than a loop whose length the processor can't predict.
   var differences = [u64(0); block_size]
   for block in 0..window_size / block_size {
-    at = min(block * block_size, counters.size - block_size)
-    for k in 0..block_size {
-      differences[k] |= counters[at + k] ^ @expected_after(u64(at + k))
+    invariant every i in 0..min(block * block_size, counters.size) {
+      outcomes[i] == Outcome { verdict: :ok }
     }
 
+    invariant if every k in 0..block_size { differences[k] == 0 } {
+      every i in 0..min(block * block_size, counters.size) {
+        counters[i] == @expected_after(u64(i))
+      }
+    }
+
+    at = min(block * block_size, counters.size - block_size)
+    @compare_block(counters, at, edit differences)
     outcomes[at..at + block_size].fill(Outcome { verdict: :ok })
   }
 
   if nonzero_lanes(differences) == 0 {
+    proof run_is_accepted(self, counters, 0, counters.size)
     @accept_in_order(u64(counters.size))
   } else {
     @correct_window(counters, edit outcomes)
   }
 }
 
+// Leaves a lane zero only if it was already, and its frame is in order.
+inline fn Receiver.compare_block(
+  self,
+  counters: [u64],
+  at: Size,
+  edit differences: [u64; block_size],
+) {
+  require at + block_size <= counters.size
+  claim every k in 0..block_size {
+    if differences[k] == 0 { (old differences)[k] == 0 }
+  }
+
+  claim every i in at..at + block_size {
+    if differences[i - at] == 0 { counters[i] == @expected_after(u64(i)) }
+  }
+
+  for k in 0..block_size {
+    differences[k] |= counters[at + k] ^ @expected_after(u64(at + k))
+  }
+}
+
 fn Receiver.classify_each(edit self, counters: [u64], edit outcomes: [Outcome]) {
   require outcomes.size == counters.size
-  tested claim same as Receiver.classify_batch_in_full
+  claim same as Receiver.classify_batch_in_full
 
   hint.no_inline()
   for at, counter in counters { outcomes[at] = @classify(counter) }
@@ -87,6 +124,8 @@ fn Receiver.classify_each(edit self, counters: [u64], edit outcomes: [Outcome]) 
 
 // Sets bit k if `row[k]` isn't zero, which takes one vector comparison.
 inline fn nonzero_lanes(row: [u64; block_size]) -> u8 {
+  claim every k in 0..block_size { has_bit(result, k) == (row[k] != 0) }
+
   var lanes: u8 = 0
   for k in 0..block_size {
     lanes |= if row[k] != 0 { u8(1) << k } else { 0 }

@@ -1,0 +1,136 @@
+// The facts about bits and runs of frames that the short path's proofs rest on.
+
+part of seqguard
+
+// Masking a counter wraps it just as the full state machine's comparison does.
+proof fn successor_wraps(config: Config, counter: u64) {
+  spec largest = config.largest_counter
+
+  require counter <= largest
+
+  claim config.counter_after(counter) == if counter == largest { 0 } else { counter + 1 }
+}
+
+// A sum can be masked at each step, or only at the end.
+proof fn mask_wraps(config: Config, start: u64, frames: u64) {
+  spec largest = config.largest_counter
+  spec counter = (start +% frames) & largest
+
+  claim counter <= largest
+  claim (start +% (frames +% 1)) & largest == config.counter_after(counter)
+}
+
+// Masking a difference counts the steps forward, across a wrap too.
+proof fn difference_wraps(config: Config, from: u64, to: u64) {
+  spec largest = config.largest_counter
+
+  require from <= largest, to <= largest
+
+  claim (to -% from) & largest == config.steps_between(from, to) by { cases config.width }
+}
+
+// A counter has bits above its width exactly when it's oversized.
+proof fn extra_bits(config: Config, counter: u64, low: u64) {
+  spec largest = config.largest_counter
+
+  claim if counter <= largest { low | (counter & ~largest) == low } by { cases config.width }
+  claim if counter > largest { low | (counter & ~largest) > largest } by { cases config.width }
+}
+
+// What's left of a mask once its lowest bit has been visited, and the next one worked out again.
+proof fn drop_lowest_bit(breaks: u64, is_set: Bool) {
+  spec run = breaks.trailing_zeros()
+  spec rest = ((breaks >> run >> 1) & ~u64(1)) | u64(is_set)
+
+  require breaks != 0
+
+  claim run < 64 and has_bit(breaks, run)
+  claim every k in 0..run { not has_bit(breaks, k) }
+  claim has_bit(rest, 0) == is_set
+  claim every k in 1..64 { has_bit(rest, k) == has_bit(breaks, k + run + 1) }
+}
+
+// A block's lanes go to their frames' places in a mask.
+proof fn add_lanes(breaks: u64, lanes: u8, at: Int) {
+  require 0 <= at <= 56
+  claim every k in 0..64 {
+    has_bit(breaks | (u64(lanes) << at), k) == (has_bit(breaks, k) or has_bit(lanes, k - at))
+  }
+}
+
+// The receiver once the full state machine has had the first `frames` of a batch.
+spec fn Receiver.state_after(self, counters: [u64], frames: Int) -> Receiver {
+  require 0 <= frames <= counters.size
+  decreases frames
+
+  if frames == 0 { return self }
+  var receiver = @state_after(counters, frames - 1)
+  _ = receiver.classify_in_full(counters[frames - 1])
+  receiver
+}
+
+// What the full state machine says of one frame of a batch.
+spec fn Receiver.outcome_at(self, counters: [u64], at: Int) -> Outcome {
+  require 0 <= at < counters.size
+
+  var receiver = @state_after(counters, at)
+  receiver.classify_in_full(counters[at])
+}
+
+// The full state machine accepts each frame of a run that's in order.
+proof fn run_is_accepted(start: Receiver, counters: [u64], from: Int, to: Int) {
+  spec before = start.state_after(counters, from)
+
+  require 0 <= from <= to <= counters.size
+  require every i in from..to { counters[i] == before.expected_after(u64(i - from)) }
+  decreases to - from
+
+  claim before.expected_after(0) == before.expected
+  claim if from < to {
+    start.state_after(counters, to) == Receiver {
+      ..before,
+      has_started: true,
+      expected: before.expected_after(u64(to - from)),
+      repeats: 0,
+    }
+  }
+
+  claim every i in from..to { start.outcome_at(counters, i) == Outcome { verdict: :ok } }
+
+  if from < to {
+    run_is_accepted(start, counters, from, to - 1)
+    mask_wraps(before.config, before.expected, u64(to - 1 - from))
+    successor_wraps(before.config, counters[to - 1])
+  }
+}
+
+// A run in which each counter follows the one before is in order.
+proof fn unbroken_run(before: Receiver, counters: [u64], from: Int, to: Int) {
+  require 0 <= from <= to <= counters.size
+  require if from < to { counters[from] == before.expected }
+  require every i in from + 1..to { counters[i] == before.config.counter_after(counters[i - 1]) }
+  decreases to - from
+  claim every i in from..to { counters[i] == before.expected_after(u64(i - from)) }
+
+  prove before.expected_after(0) == before.expected
+
+  if from + 1 < to {
+    unbroken_run(before, counters, from, to - 1)
+    mask_wraps(before.config, before.expected, u64(to - 2 - from))
+  }
+}
+
+// A batch can be cut anywhere.
+proof fn slice_agrees(start: Receiver, counters: [u64], from: Int, to: Int) {
+  spec before = start.state_after(counters, from)
+
+  require 0 <= from <= to <= counters.size
+
+  claim every i in from..to + 1 {
+    before.state_after(counters[from..to], i - from) == start.state_after(counters, i)
+  }
+
+  claim every i in from..to {
+    before.outcome_at(counters[from..to], i - from) == start.outcome_at(counters, i)
+  }
+}
