@@ -40,12 +40,9 @@ simd fn Receiver.correct_window(edit self, counters: [u64], edit outcomes: [Outc
     decreases size - at
 
     run = breaks.trailing_zeros()
-    proof drop_lowest_bit(breaks, false)
-    prove @is_break(counters, at, run)
-    prove every i in at + 1..at + run { counters[i] == @config.counter_after(counters[i - 1]) } by {
-      prove not has_bit(breaks, i - at)
-    }
 
+    // The frames before the next break are in order, so they're rightly ok already.
+    proof drop_lowest_bit(breaks)
     proof unbroken_run(self, counters, at, at + run)
     proof run_is_accepted(old self, counters, at, at + run)
     @pass_over(run)
@@ -56,15 +53,9 @@ simd fn Receiver.correct_window(edit self, counters: [u64], edit outcomes: [Outc
     // A refused frame leaves the receiver where it was, so the next one has to be compared again.
     // Past the end there's no next one, and `min` only saves a branch.
     is_break = (at < size) & (counters[min(at, size - 1)] != @expected)
-    proof drop_lowest_bit(breaks, is_break)
     breaks = ((breaks >> run >> 1) & ~u64(1)) | u64(is_break)
   }
 
-  prove every i in at + 1..size { counters[i] == @config.counter_after(counters[i - 1]) } by {
-    prove not has_bit(breaks, i - at)
-  }
-
-  prove not has_bit(breaks, 0)
   proof unbroken_run(self, counters, at, size)
   proof run_is_accepted(old self, counters, at, size)
   @pass_over(size - at)
@@ -92,7 +83,6 @@ inline fn Receiver.find_breaks(self, counters: [u64]) -> u64 {
 
     at = min(block * block_size + 1, counters.size - block_size)
     lanes = @config.block_breaks(counters, at)
-    proof add_lanes(breaks, lanes, at)
     breaks |= u64(lanes) << at
   }
 

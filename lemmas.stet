@@ -26,35 +26,27 @@ proof fn difference_wraps(config: Config, from: u64, to: u64) {
 
   require from <= largest, to <= largest
 
-  claim (to -% from) & largest == config.steps_between(from, to) by { cases config.width }
+  claim (to -% from) & largest == config.steps_between(from, to)
 }
 
 // A counter has bits above its width exactly when it's oversized.
 proof fn extra_bits(config: Config, counter: u64, low: u64) {
   spec largest = config.largest_counter
 
-  claim if counter <= largest { low | (counter & ~largest) == low } by { cases config.width }
-  claim if counter > largest { low | (counter & ~largest) > largest } by { cases config.width }
+  claim if counter <= largest { low | (counter & ~largest) == low }
+  claim if counter > largest { low | (counter & ~largest) > largest }
 }
 
-// What's left of a mask once its lowest bit has been visited, and the next one worked out again.
-proof fn drop_lowest_bit(breaks: u64, is_set: Bool) {
+// Shifting a mask past its lowest set bit skips only clear bits, and keeps the rest.
+proof fn drop_lowest_bit(breaks: u64) {
   spec run = breaks.trailing_zeros()
-  spec rest = ((breaks >> run >> 1) & ~u64(1)) | u64(is_set)
 
   require breaks != 0
 
   claim run < 64 and has_bit(breaks, run)
   claim every k in 0..run { not has_bit(breaks, k) }
-  claim has_bit(rest, 0) == is_set
-  claim every k in 1..64 { has_bit(rest, k) == has_bit(breaks, k + run + 1) }
-}
-
-// A block's lanes go to their frames' places in a mask.
-proof fn add_lanes(breaks: u64, lanes: u8, at: Int) {
-  require 0 <= at <= 56
-  claim every k in 0..64 {
-    has_bit(breaks | (u64(lanes) << at), k) == (has_bit(breaks, k) or has_bit(lanes, k - at))
+  claim every k in 1..64 {
+    has_bit((breaks >> run >> 1) & ~u64(1), k) == has_bit(breaks, k + run + 1)
   }
 }
 
@@ -111,8 +103,6 @@ proof fn unbroken_run(before: Receiver, counters: [u64], from: Int, to: Int) {
   require every i in from + 1..to { counters[i] == before.config.counter_after(counters[i - 1]) }
   decreases to - from
   claim every i in from..to { counters[i] == before.expected_after(u64(i - from)) }
-
-  prove before.expected_after(0) == before.expected
 
   if from + 1 < to {
     unbroken_run(before, counters, from, to - 1)

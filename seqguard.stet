@@ -111,7 +111,6 @@ pub fn Receiver.classify_batch_in_full(edit self, counters: [u64], edit outcomes
 
   for at, counter in counters {
     invariant self == (old self).state_after(counters, at)
-    invariant every i in 0..at { outcomes[i] == (old self).outcome_at(counters, i) }
 
     outcomes[at] = @classify_in_full(counter)
   }

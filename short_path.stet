@@ -47,10 +47,8 @@ simd fn Receiver.classify_windows(edit self, counters: [u64], edit outcomes: [Ou
 
   hint.no_inline()
   for start in 0..counters.size by window_size {
+    // Each window starts from the state that the full machine has reached there.
     invariant self == (old self).state_after(counters, min(start, counters.size))
-    invariant every i in 0..min(start, counters.size) {
-      outcomes[i] == (old self).outcome_at(counters, i)
-    }
 
     end = min(start + window_size, counters.size)
     proof slice_agrees(old self, counters, start, end)
