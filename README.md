@@ -38,7 +38,17 @@ Each call updates the `Receiver` in place, and its fields `has_started`, `expect
 A counter can't show silence or whole laps. An outage that skips half a lap or more, or a frame that's that old, is judged by where its counter lands, and may even be ok. So keep a watchdog timer too, and choose a width whose half lap outlasts it.
 
 ## Speed
-`classify` handles a frame that's in order with one comparison, and `classify_batch` tests eight at a time. `classify_in_full` and `classify_batch_in_full` are the full state machine, for reference. On one x86-64 server, a batch of 1,000 frames in order took about 1 ns a frame, against 3 ns for the full machine. With half of the frames faulty at random, it took 13 ns against 8. To measure yours, run `stet build bench/main.stet -o tmp/bench && tmp/bench`.
+`classify` handles a frame that's in order with one comparison. `classify_batch` tests up to 64 frames at once with vector instructions, and runs the state machine only on those that are out of order, or on all of them if many are. So if you have more than eight frames in hand, pass them as a batch. `classify_in_full` and `classify_batch_in_full` are the full state machine, for reference.
+
+These are nanoseconds a frame for one long stream, on one x86-64 server with AVX-512.
+
+| Frames that are faulty, at random | `classify_batch` | `classify` | The full machine |
+|-|-|-|-|
+| None | 0.2 | 1.2 | 1.8 |
+| 1 in 100 | 0.6 | 1.6 | 1.9 |
+| Half | 3.1 | 6.4 | 4.3 |
+
+To measure yours, run `stet build bench/main.stet -o tmp/bench && tmp/bench`. bench/controller.stet is built the same way, and times a controller that serves 1,024 connections with single frames and short batches. There a frame took 2 to 3 ns, of which about half was the controller's own loop and its reading of the outcomes.
 
 ## What's proved
 These hold for every width and setting.
@@ -49,4 +59,4 @@ These hold for every width and setting.
 - Classifying a frame or a batch never allocates or frees, always ends, and can't panic, with the one exception below.
 - `Config` accepts exactly the settings described above, and keeps them as given.
 
-That a batch has as many outcomes as counters is checked on every call, and a mismatch panics. Which error `Config` gives, its wording and the demo are only tested. The tests also compare generated streams with a separate model of the rules.
+That a batch has as many outcomes as counters is checked on every call, and a mismatch panics. Which error `Config` gives, its wording and the demo are only tested. The tests also compare generated streams with a separate model of the rules, and clean and noisy batches of many sizes with the full state machine.
