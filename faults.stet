@@ -3,11 +3,10 @@
 
 part of seqguard
 
-// It's kept out of line so that `classify` stays small in the caller's loop.
-fn Receiver.classify_unexpected(edit self, counter: u64) -> Outcome {
+// It has no vectors, but `simd` keeps it out of line, so `classify` stays small in a caller's loop.
+simd fn Receiver.classify_unexpected(edit self, counter: u64) -> Outcome {
   claim same as Receiver.classify_in_full
 
-  hint.no_inline()
   if @has_started { @step(counter) } else { @classify_in_full(counter) }
 }
 
@@ -23,7 +22,6 @@ simd fn Receiver.correct_window(edit self, counters: [u64], edit outcomes: [Outc
   claim self == (old self).state_after(counters, counters.size)
   claim every i in 0..counters.size { outcomes[i] == (old self).outcome_at(counters, i) }
 
-  hint.no_inline()
   if not @has_started { return @classify_each(counters, edit outcomes) }
 
   size = counters.size
@@ -115,7 +113,6 @@ fn Receiver.step_through(edit self, counters: [u64], edit outcomes: [Outcome]) {
   proved require @has_started
   claim same as Receiver.classify_batch_in_full
 
-  hint.no_inline()
   for at, counter in counters { outcomes[at] = @step(counter) }
 }
 

@@ -3,8 +3,6 @@
 
 pub module
 
-import hint
-
 part short_path, faults, lemmas
 
 // A panic would stop a controller in the middle of its cycle.

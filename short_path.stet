@@ -39,13 +39,11 @@ pub simd fn Receiver.classify_batch(edit self, counters: [u64], edit outcomes: [
   }
 }
 
-// Here and below, `no_inline` spares a clean batch from saving the registers that a loop needs.
 simd fn Receiver.classify_windows(edit self, counters: [u64], edit outcomes: [Outcome]) {
   require outcomes.size == counters.size
   claim self == (old self).state_after(counters, counters.size)
   claim every i in 0..counters.size { outcomes[i] == (old self).outcome_at(counters, i) }
 
-  hint.no_inline()
   for start in 0..counters.size by window_size {
     // Each window starts from the state that the full machine has reached there.
     invariant self == (old self).state_after(counters, min(start, counters.size))
@@ -116,7 +114,6 @@ fn Receiver.classify_each(edit self, counters: [u64], edit outcomes: [Outcome]) 
   require outcomes.size == counters.size
   claim same as Receiver.classify_batch_in_full
 
-  hint.no_inline()
   for at, counter in counters { outcomes[at] = @classify(counter) }
 }
 
