@@ -18,7 +18,15 @@ fn main() {
   for outcome in outcomes { Console.print("{outcome.verdict.name} {outcome.missing}") }
 }
 ```
-After `act on it`, that prints `ok 0`, `repeated 0`, `ok 1` and `lost 4`. demo/main.stet is a small controller, which `stet build demo/main.stet -o tmp/demo && tmp/demo` builds and runs.
+That prints:
+```text
+act on it
+ok 0
+repeated 0
+ok 1
+lost 4
+```
+demo/main.stet is a small controller, which `stet build demo/main.stet -o tmp/demo && tmp/demo` builds and runs.
 
 ## The rules
 `width` is 1 to 64 bits, and a *lap* is 2^width frames. `tolerance` is the most frames that one gap may skip, and has to be under half a lap. `Config` fails on anything else. `max_repeats` is how many times a frame may arrive again.
