@@ -13,6 +13,7 @@ spec fn is_at(receiver: Receiver, frame: Int) -> Bool {
 pub fn first_frame(edit receiver: Receiver, frame: u64, counter: u64) -> Outcome {
   proved require not receiver.has_started and counter == frame % lap(receiver)
   claim result == Outcome { verdict: :ok, missing: 0 } and is_at(receiver, frame)
+  claim receiver.repeats == 0 and receiver.config == old receiver.config
 
   receiver.classify(counter)
 }
@@ -24,6 +25,7 @@ pub fn newer_frame(edit receiver: Receiver, newest: u64, frame: u64, counter: u6
   proved require newest < frame <= newest + lap(receiver) / 2
   claim result.missing == frame - newest - 1 and is_at(receiver, frame)
   claim result.verdict == if frame - newest - 1 <= receiver.config.tolerance { :ok } else { :lost }
+  claim receiver.repeats == 0 and receiver.config == old receiver.config
 
   receiver.classify(counter)
 }
@@ -43,6 +45,12 @@ pub fn same_frame(edit receiver: Receiver, newest: u64, counter: u64) -> Outcome
   claim result.missing == 0 and is_at(receiver, newest)
   claim result.verdict
     == if old receiver.repeats < receiver.config.max_repeats { :repeated } else { :wrong_sequence }
+
+  claim if result.verdict is :repeated {
+    receiver.repeats == old receiver.repeats + 1 and receiver.config == old receiver.config
+  } else {
+    receiver == old receiver
+  }
 
   receiver.classify(counter)
 }
