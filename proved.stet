@@ -3,6 +3,9 @@
 // and the receiver only sees what's left of each number after whole laps are taken off.
 import ./seqguard { Outcome, Receiver }
 
+// It's wider than any counter, or a 64-bit counter would never wrap in these proofs.
+pub type Frame = i128 where it >= 0
+
 spec fn lap(receiver: Receiver) -> Int { 1 << receiver.config.width }
 
 // Whether the receiver is counting from the frame with this number.
@@ -10,7 +13,7 @@ spec fn is_at(receiver: Receiver, frame: Int) -> Bool {
   receiver.has_started and receiver.expected == (frame + 1) % lap(receiver)
 }
 
-pub fn first_frame(edit receiver: Receiver, frame: u64, counter: u64) -> Outcome {
+pub fn first_frame(edit receiver: Receiver, frame: Frame, counter: u64) -> Outcome {
   proved require not receiver.has_started and counter == frame % lap(receiver)
   claim result == Outcome { verdict: :ok, missing: 0 } and is_at(receiver, frame)
   claim receiver.repeats == 0 and receiver.config == old receiver.config
@@ -20,7 +23,7 @@ pub fn first_frame(edit receiver: Receiver, frame: u64, counter: u64) -> Outcome
 
 // A frame in order is ok, a gap is counted exactly, and it's lost just when it's past the
 // tolerance.
-pub fn newer_frame(edit receiver: Receiver, newest: u64, frame: u64, counter: u64) -> Outcome {
+pub fn newer_frame(edit receiver: Receiver, newest: Frame, frame: Frame, counter: u64) -> Outcome {
   proved require is_at(receiver, newest) and counter == frame % lap(receiver)
   proved require newest < frame <= newest + lap(receiver) / 2
   claim result.missing == frame - newest - 1 and is_at(receiver, frame)
@@ -31,7 +34,7 @@ pub fn newer_frame(edit receiver: Receiver, newest: u64, frame: u64, counter: u6
 }
 
 // A late frame is never acted on, and can't make the ones after it look new.
-pub fn late_frame(edit receiver: Receiver, newest: u64, frame: u64, counter: u64) -> Outcome {
+pub fn late_frame(edit receiver: Receiver, newest: Frame, frame: Frame, counter: u64) -> Outcome {
   proved require is_at(receiver, newest) and counter == frame % lap(receiver)
   proved require newest - lap(receiver) / 2 < frame < newest
   claim result == Outcome { verdict: :wrong_sequence, missing: 0 } and receiver == old receiver
@@ -40,7 +43,7 @@ pub fn late_frame(edit receiver: Receiver, newest: u64, frame: u64, counter: u64
 }
 
 // Nor is a second copy of the newest frame.
-pub fn same_frame(edit receiver: Receiver, newest: u64, counter: u64) -> Outcome {
+pub fn same_frame(edit receiver: Receiver, newest: Frame, counter: u64) -> Outcome {
   proved require is_at(receiver, newest) and counter == newest % lap(receiver)
   claim result.missing == 0 and is_at(receiver, newest)
   claim result.verdict
