@@ -1,0 +1,90 @@
+// The rules for a whole stream, with gaps, repeats and late frames mixed in any way. `frames` has
+// the sender's numbers in the order that they arrived, and `counters` what the receiver saw of
+// them.
+
+part of proved
+
+// The highest number among the first `count` frames to arrive.
+spec fn newest_of(frames: [Frame], count: Int) -> Int {
+  require 1 <= count <= frames.size
+  decreases count
+  claim every i in 0..count { frames[i] <= result }
+  claim any i in 0..count { frames[i] == result }
+
+  if count == 1 { frames[0] } else { max(newest_of(frames, count - 1), frames[count - 1]) }
+}
+
+// All that's assumed of a stream: each frame is less than half a lap behind the newest one so far,
+// or at most half a lap ahead of it. No wrapping counter could tell more.
+spec fn is_stream(frames: [Frame], counters: [u64], lap: Int) -> Bool {
+  lap > 0
+    and counters.size == frames.size
+    and (every i in 0..frames.size { counters[i] == frames[i] % lap })
+    and every i in 1..frames.size { -(lap / 2) < frames[i] - newest_of(frames, i) <= lap / 2 }
+}
+
+// The assumption can be met. This stream has a repeat, a gap across the wrap, a late frame and a
+// jump of half a lap.
+pub proof fn mixed_stream_is_covered() {
+  claim is_stream([14, 15, 15, 18, 17, 26], [14, 15, 15, 2, 1, 10], 16)
+}
+
+// Whether the frame that arrived at `at` is newer than all those before it.
+spec fn is_new(frames: [Frame], at: Int) -> Bool {
+  require 0 <= at < frames.size
+
+  at == 0 or frames[at] > newest_of(frames, at)
+}
+
+// How many frames it jumped over.
+spec fn gap_before(frames: [Frame], at: Int) -> Int {
+  require 0 <= at < frames.size
+
+  if at == 0 { 0 } else { max(frames[at] - newest_of(frames, at) - 1, 0) }
+}
+
+spec fn is_judged_rightly(outcome: Outcome, frames: [Frame], at: Int, tolerance: Int) -> Bool {
+  require 0 <= at < frames.size
+
+  outcome.missing == gap_before(frames, at)
+    and if is_new(frames, at) {
+      outcome.verdict == if gap_before(frames, at) <= tolerance { :ok } else { :lost }
+    } else if frames[at] == newest_of(frames, at) {
+      outcome.verdict is :repeated | :wrong_sequence
+    } else {
+      outcome.verdict is :wrong_sequence
+    }
+}
+
+pub fn whole_stream(config: Config, frames: [Frame], counters: [u64], edit outcomes: [Outcome]) {
+  proved require is_stream(frames, counters, 1 << config.width) and outcomes.size == frames.size
+  claim every i in 0..frames.size { is_judged_rightly(outcomes[i], frames, i, config.tolerance) }
+
+  // No frame is ok twice.
+  claim every j in 0..frames.size {
+    every i in 0..j {
+      if outcomes[i].verdict is :ok and outcomes[j].verdict is :ok { frames[i] != frames[j] }
+    }
+  }
+
+  // Ok frames only go forward, past every frame that came before, whatever its verdict was.
+  claim every j in 0..frames.size {
+    if outcomes[j].verdict is :ok {
+      every i in 0..j { frames[i] < frames[j] }
+    }
+  }
+
+  var receiver = Receiver(config)
+  for at, counter in counters {
+    invariant receiver.config == config
+    invariant if at == 0 {
+      not receiver.has_started
+    } else {
+      is_at(receiver, newest_of(frames, at))
+    }
+
+    invariant every i in 0..at { is_judged_rightly(outcomes[i], frames, i, config.tolerance) }
+
+    outcomes[at] = receiver.classify(counter)
+  }
+}
