@@ -56,6 +56,47 @@ spec fn is_judged_rightly(outcome: Outcome, frames: [Frame], at: Int, tolerance:
     }
 }
 
+// Whether the frame with this number came in its turn, before any newer one did.
+spec fn came_in_turn(frames: [Frame], number: Int) -> Bool {
+  any at in 0..frames.size {
+    frames[at] == number and every i in 0..at { frames[i] < number }
+  }
+}
+
+// Counts the numbers between the first frame and the newest that never came, or only came late.
+spec fn skipped_frames(frames: [Frame]) -> Int {
+  if frames.size == 0 { return 0 }
+  range_list(frames[0], newest_of(frames, frames.size) + 1)
+    .count(number => not came_in_turn(frames, number))
+}
+
+// Adding up the gaps counts each skipped frame once.
+proof fn gaps_add_up(frames: [Frame], outcomes: [Outcome], count: Int) {
+  spec newest = newest_of(frames, count)
+
+  require 1 <= count <= frames.size and outcomes.size == frames.size
+  require every i in 0..frames.size { outcomes[i].missing == gap_before(frames, i) }
+  decreases count
+
+  claim outcomes[..count].sum(outcome => outcome.missing)
+    == range_list(frames[0], newest + 1).count(number => not came_in_turn(frames, number))
+
+  if count == 1 {
+    prove came_in_turn(frames, frames[0])
+  } else {
+    gaps_add_up(frames, outcomes, count - 1)
+    before = newest_of(frames, count - 1)
+    if newest > before {
+      prove came_in_turn(frames, newest)
+      prove every number in before + 1..newest { not came_in_turn(frames, number) }
+      prove range_list(before + 1, newest).count(number => not came_in_turn(frames, number))
+        == newest - before - 1
+      range_list_join(frames[0], before + 1, newest)
+      range_list_join(frames[0], newest, newest + 1)
+    }
+  }
+}
+
 pub fn whole_stream(config: Config, frames: [Frame], counters: [u64], edit outcomes: [Outcome]) {
   proved require is_stream(frames, counters, 1 << config.width) and outcomes.size == frames.size
   claim every i in 0..frames.size { is_judged_rightly(outcomes[i], frames, i, config.tolerance) }
@@ -74,6 +115,9 @@ pub fn whole_stream(config: Config, frames: [Frame], counters: [u64], edit outco
     }
   }
 
+  // The missing counts add up to the frames that were skipped.
+  claim outcomes.sum(outcome => outcome.missing) == skipped_frames(frames)
+
   var receiver = Receiver(config)
   for at, counter in counters {
     invariant receiver.config == config
@@ -87,4 +131,6 @@ pub fn whole_stream(config: Config, frames: [Frame], counters: [u64], edit outco
 
     outcomes[at] = receiver.classify(counter)
   }
+
+  proof if frames.size > 0 { gaps_add_up(frames, outcomes, frames.size) }
 }
