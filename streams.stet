@@ -43,14 +43,26 @@ spec fn gap_before(frames: [Frame], at: Int) -> Int {
   if at == 0 { 0 } else { max(frames[at] - newest_of(frames, at) - 1, 0) }
 }
 
-spec fn is_judged_rightly(outcome: Outcome, frames: [Frame], at: Int, tolerance: Int) -> Bool {
+// How many of the first `count` frames to arrive have this number.
+spec fn copies_of(frames: [Frame], count: Int, number: Int) -> Int {
+  require 0 <= count <= frames.size
+
+  frames[..count].count(frame => frame == number)
+}
+
+spec fn is_judged_rightly(outcome: Outcome, frames: [Frame], at: Int, config: Config) -> Bool {
   require 0 <= at < frames.size
 
   outcome.missing == gap_before(frames, at)
     and if is_new(frames, at) {
-      outcome.verdict == if gap_before(frames, at) <= tolerance { :ok } else { :lost }
+      outcome.verdict == if gap_before(frames, at) <= config.tolerance { :ok } else { :lost }
     } else if frames[at] == newest_of(frames, at) {
-      outcome.verdict is :repeated | :wrong_sequence
+      outcome.verdict
+        == if copies_of(frames, at, frames[at]) <= config.max_repeats {
+          :repeated
+        } else {
+          :wrong_sequence
+        }
     } else {
       outcome.verdict is :wrong_sequence
     }
@@ -99,7 +111,7 @@ proof fn gaps_add_up(frames: [Frame], outcomes: [Outcome], count: Int) {
 
 pub fn whole_stream(config: Config, frames: [Frame], counters: [u64], edit outcomes: [Outcome]) {
   proved require is_stream(frames, counters, 1 << config.width) and outcomes.size == frames.size
-  claim every i in 0..frames.size { is_judged_rightly(outcomes[i], frames, i, config.tolerance) }
+  claim every i in 0..frames.size { is_judged_rightly(outcomes[i], frames, i, config) }
 
   // No frame is ok twice.
   claim every j in 0..frames.size {
@@ -127,7 +139,17 @@ pub fn whole_stream(config: Config, frames: [Frame], counters: [u64], edit outco
       is_at(receiver, newest_of(frames, at))
     }
 
-    invariant every i in 0..at { is_judged_rightly(outcomes[i], frames, i, config.tolerance) }
+    invariant if at > 0 {
+      receiver.repeats == min(copies_of(frames, at, newest_of(frames, at)) - 1, config.max_repeats)
+    }
+
+    invariant every i in 0..at { is_judged_rightly(outcomes[i], frames, i, config) }
+
+    // A new frame is its own first copy. Without this step, the proof takes a long search.
+    prove if is_new(frames, at) { copies_of(frames, at + 1, frames[at]) == 1 }
+    prove if at > 0 and frames[at] < newest_of(frames, at) {
+      counter != newest_of(frames, at) % lap(receiver)
+    }
 
     outcomes[at] = receiver.classify(counter)
   }
