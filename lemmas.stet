@@ -51,7 +51,7 @@ proof fn drop_lowest_bit(breaks: u64) {
 }
 
 // The receiver once the full state machine has had the first `frames` of a batch.
-spec fn Receiver.state_after(self, counters: [u64], frames: Int) -> Receiver {
+internal spec fn Receiver.state_after(self, counters: [u64], frames: Int) -> Receiver {
   require 0 <= frames <= counters.size
   decreases frames
 
@@ -62,7 +62,7 @@ spec fn Receiver.state_after(self, counters: [u64], frames: Int) -> Receiver {
 }
 
 // What the full state machine says of one frame of a batch.
-spec fn Receiver.outcome_at(self, counters: [u64], at: Int) -> Outcome {
+internal spec fn Receiver.outcome_at(self, counters: [u64], at: Int) -> Outcome {
   require 0 <= at < counters.size
 
   var receiver = @state_after(counters, at)
@@ -111,7 +111,7 @@ proof fn unbroken_run(before: Receiver, counters: [u64], from: Int, to: Int) {
 }
 
 // A batch can be cut anywhere.
-proof fn slice_agrees(start: Receiver, counters: [u64], from: Int, to: Int) {
+internal proof fn slice_agrees(start: Receiver, counters: [u64], from: Int, to: Int) {
   spec before = start.state_after(counters, from)
 
   require 0 <= from <= to <= counters.size

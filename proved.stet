@@ -1,7 +1,7 @@
 // This file is only here for its proofs, and the package's users can't import it. It states the
 // rules from the plant's side: the sender numbers its frames 0, 1, 2 and so on without wrapping,
 // and the receiver only sees what's left of each number after whole laps are taken off.
-import ./seqguard { Config, Outcome, Receiver }
+import ./seqguard { Config, Outcome, Receiver, slice_agrees }
 
 part streams
 

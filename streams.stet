@@ -109,8 +109,84 @@ proof fn gaps_add_up(frames: [Frame], outcomes: [Outcome], count: Int) {
   }
 }
 
-pub fn whole_stream(config: Config, frames: [Frame], counters: [u64], edit outcomes: [Outcome]) {
-  proved require is_stream(frames, counters, 1 << config.width) and outcomes.size == frames.size
+// The full state machine keeps track of the newest frame and its copies, so it judges each rightly.
+proof fn receiver_follows(start: Receiver, frames: [Frame], counters: [u64], count: Int) {
+  spec receiver = start.state_after(counters, count)
+
+  require not start.has_started and is_stream(frames, counters, lap(start))
+  require 0 <= count <= frames.size
+  decreases count
+
+  claim receiver.config == start.config
+  claim if count > 0 { is_at(receiver, newest_of(frames, count)) }
+  claim if count > 0 {
+    receiver.repeats
+      == min(copies_of(frames, count, newest_of(frames, count)) - 1, start.config.max_repeats)
+  }
+
+  claim every i in 0..count {
+    is_judged_rightly(start.outcome_at(counters, i), frames, i, start.config)
+  }
+
+  if count > 0 {
+    at = count - 1
+    receiver_follows(start, frames, counters, at)
+
+    // A new frame is its own first copy. Without these steps, the proof takes a long search.
+    prove if is_new(frames, at) { copies_of(frames, count, frames[at]) == 1 }
+    prove if at > 0 and frames[at] < newest_of(frames, at) {
+      counters[at] != newest_of(frames, at) % lap(start)
+    }
+
+    prove is_judged_rightly(start.outcome_at(counters, at), frames, at, start.config) by {
+      cases at == 0
+      cases is_new(frames, at)
+    }
+  }
+}
+
+// A controller may hand over the next frame by itself, or up to this many as a batch.
+pub type Call = single | batch(Size)
+
+// Makes those calls, and passes any frames that are left as one more batch. However a stream is
+// cut, it gets the outcomes and the final state that the full state machine gives frame by frame.
+fn deliver(edit receiver: Receiver, counters: [u64], calls: [Call], edit outcomes: [Outcome]) {
+  require outcomes.size == counters.size
+  claim receiver == (old receiver).state_after(counters, counters.size)
+  claim every i in 0..counters.size { outcomes[i] == (old receiver).outcome_at(counters, i) }
+
+  var at: Size = 0
+  for call in calls {
+    invariant at <= counters.size and receiver == (old receiver).state_after(counters, at)
+    invariant every i in 0..at { outcomes[i] == (old receiver).outcome_at(counters, i) }
+
+    match call {
+      :single => if at < counters.size {
+        outcomes[at] = receiver.classify(counters[at])
+        at += 1
+      }
+      :batch(size) => {
+        end = min(at + size, counters.size)
+        proof slice_agrees(old receiver, counters, at, end)
+        receiver.classify_batch(counters[at..end], edit outcomes[at..end])
+        at = end
+      }
+    }
+  }
+
+  proof slice_agrees(old receiver, counters, at, counters.size)
+  receiver.classify_batch(counters[at..], edit outcomes[at..])
+}
+
+pub fn whole_stream(
+  config: Config,
+  frames: [Frame],
+  counters: [u64],
+  calls: [Call],
+  edit outcomes: [Outcome],
+) {
+  require outcomes.size == counters.size
+  proved require is_stream(frames, counters, 1 << config.width)
   claim every i in 0..frames.size { is_judged_rightly(outcomes[i], frames, i, config) }
 
   // No frame is ok twice.
@@ -131,28 +207,7 @@ pub fn whole_stream(config: Config, frames: [Frame], counters: [u64], edit outco
   claim outcomes.sum(outcome => outcome.missing) == skipped_frames(frames)
 
   var receiver = Receiver(config)
-  for at, counter in counters {
-    invariant receiver.config == config
-    invariant if at == 0 {
-      not receiver.has_started
-    } else {
-      is_at(receiver, newest_of(frames, at))
-    }
-
-    invariant if at > 0 {
-      receiver.repeats == min(copies_of(frames, at, newest_of(frames, at)) - 1, config.max_repeats)
-    }
-
-    invariant every i in 0..at { is_judged_rightly(outcomes[i], frames, i, config) }
-
-    // A new frame is its own first copy. Without this step, the proof takes a long search.
-    prove if is_new(frames, at) { copies_of(frames, at + 1, frames[at]) == 1 }
-    prove if at > 0 and frames[at] < newest_of(frames, at) {
-      counter != newest_of(frames, at) % lap(receiver)
-    }
-
-    outcomes[at] = receiver.classify(counter)
-  }
-
+  proof receiver_follows(receiver, frames, counters, frames.size)
+  deliver(edit receiver, counters, calls, edit outcomes)
   proof if frames.size > 0 { gaps_add_up(frames, outcomes, frames.size) }
 }
