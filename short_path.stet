@@ -16,6 +16,11 @@ pub inline fn Receiver.classify(edit self, counter: u64) -> Outcome {
   claim never frees
   claim terminates
 
+  // A frame that's in order skips the state machine, in both of its forms.
+  claim if counter == old @expected {
+    Receiver.classify_in_full never called and Receiver.step never called
+  }
+
   // A receiver that hasn't started takes any counter, so it needs no test of its own here.
   if counter != @expected { return @classify_unexpected(counter) }
 
