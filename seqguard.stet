@@ -107,11 +107,7 @@ pub fn Receiver.classify_batch_in_full(edit self, counters: [u64], edit outcomes
   claim never frees
   claim terminates
 
-  for at, counter in counters {
-    invariant self == (old self).state_after(counters, at)
-
-    outcomes[at] = @classify_in_full(counter)
-  }
+  for at, counter in counters { outcomes[at] = @classify_in_full(counter) }
 }
 
 // How many times a counter has to step forward, wrapping if need be, to get from `from` to `to`.

@@ -93,18 +93,13 @@ proof fn gaps_add_up(frames: [Frame], outcomes: [Outcome], count: Int) {
   claim outcomes[..count].sum(outcome => outcome.missing)
     == range_list(frames[0], newest + 1).count(number => not came_in_turn(frames, number))
 
-  if count == 1 {
-    prove came_in_turn(frames, frames[0])
-  } else {
+  if count > 1 {
     gaps_add_up(frames, outcomes, count - 1)
     before = newest_of(frames, count - 1)
     if newest > before {
       prove came_in_turn(frames, newest)
-      prove every number in before + 1..newest { not came_in_turn(frames, number) }
       prove range_list(before + 1, newest).count(number => not came_in_turn(frames, number))
         == newest - before - 1
-      range_list_join(frames[0], before + 1, newest)
-      range_list_join(frames[0], newest, newest + 1)
     }
   }
 }
