@@ -16,3 +16,4 @@ SPEC.md names the four verdicts, but doesn't say where each one begins. These ar
 4. A stuck sender gets no more repeats than are tolerated.
 5. The short path gives exactly the verdicts, counts and final state that the full state machine gives frame by frame.
 6. Classifying a frame never touches the heap, and never crashes or hangs the controller.
+7. While each frame is less than half a lap behind the newest one so far, or at most half a lap ahead, no frame is ok twice, ok frames only go forward, and the missing counts add up to the frames that were skipped.

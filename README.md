@@ -59,12 +59,26 @@ These are nanoseconds a frame for one long stream, on one x86-64 server with AVX
 To measure yours, run `stet build bench/main.stet -o tmp/bench && tmp/bench`. bench/controller.stet is built the same way, and times a controller that serves 1,024 connections with single frames and short batches. There a frame took 2.2 to 3.5 ns, as the server's load varied. About half of that was the controller's own loop and its reading of the outcomes.
 
 ## What's proved
-These hold for every width and setting.
-- `classify` and `classify_batch` give exactly the verdicts, missing counts and final state that the full state machine gives frame by frame.
+These hold for every width and setting, whatever counters arrive.
+- `classify` and `classify_batch` give exactly the verdicts, missing counts and final state that the full state machine gives frame by frame, however a stream is cut into single frames and batches.
+- `classify` skips the state machine for a frame that's in order.
 - A verdict is lost exactly when its missing count is past the tolerance.
-- Every row of the table holds of the frames that the sender really sent, across any wrap (proved.stet). So a frame in order is ok, a jump of up to half a lap is counted exactly, and a frame that's repeated, or late by less than half a lap, is never ok.
-- Between one new frame and the next there are at most `max_repeats` repeated verdicts, whatever else arrives.
-- Classifying a frame or a batch never allocates or frees, always ends, and can't panic, with the one exception below.
+- Between one ok or lost frame and the next there are at most `max_repeats` repeated verdicts.
+- A counter that's too large for the width is wrong-sequence, and changes nothing.
+- Classifying a frame or a batch always ends, and can't panic if the batch has as many outcomes as counters.
 - `Config` accepts exactly the settings described above, and keeps them as given.
 
-That a batch has as many outcomes as counters is checked on every call, and a mismatch panics. Which error `Config` gives, its wording and the demo are only tested. The tests also compare generated streams with a separate model of the rules, and clean and noisy batches of many sizes with the full state machine.
+These are about the frames that the sender really sent, across any wrap, at 64 bits too (proved.stet and streams.stet). They hold for a whole stream, with gaps, repeats and late frames mixed in any way.
+- Each frame gets the table's verdict and missing count. So a frame in order is ok, a gap is counted exactly, and a repeated or late frame is never ok.
+- No frame is ok twice, and an ok frame is newer than every frame that arrived before it.
+- The missing counts add up to the frames that were skipped: those between the first and the newest that never came, or only came after a newer one.
+
+**Where the stream's proofs stop.** They start from a new `Receiver`, and assume that each frame is less than half a lap behind the newest one so far, or at most half a lap ahead of it. The receiver can't check that. Once a frame is further out, an old frame may be ok again, and the missing counts may be wrong. They also take each counter to be the one that was sent, so a corrupted one is for your checksum to catch.
+
+## What's checked or only tested
+- That a batch has as many outcomes as counters is checked on every call, and a mismatch panics. Tests show that it does, in an optimized program too.
+- The compiler checks that classifying never allocates or frees, in this package's build and in one program that imports it. To have it check yours, put `claim never allocates` and `claim never frees` on the function that calls the package. It doesn't check a JavaScript build.
+- Which error `Config` gives, its wording and the demo are only tested.
+- The times above, and that a clean batch is passed over quickly, are only measured by hand.
+
+The tests also compare streams with a separate model of the rules, at tolerances and repeat limits of all sizes, and clean and noisy batches with the full state machine. `stet test --scripts` adds the package to new programs. One is the example above, whose output is compared with this page. Another compares optimized builds, with and without AVX-512, with the full state machine on 28 million frames.
