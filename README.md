@@ -65,7 +65,7 @@ These hold for every width and setting, whatever counters arrive.
 - A verdict is lost exactly when its missing count is past the tolerance.
 - Between one ok or lost frame and the next there are at most `max_repeats` repeated verdicts.
 - A counter that's too large for the width is wrong-sequence, and changes nothing.
-- Classifying a frame or a batch always ends, and can't panic if the batch has as many outcomes as counters.
+- Classifying a frame or a batch always ends, and can't panic if the batch has as many outcomes as counters. So a program that says `must not panic` can use the package.
 - `Config` accepts exactly the settings described above, and keeps them as given.
 
 These are about the frames that the sender really sent, across any wrap, at 64 bits too (proved.stet and streams.stet). They hold for a whole stream, with gaps, repeats and late frames mixed in any way.

@@ -69,8 +69,9 @@ internal spec fn Receiver.outcome_at(self, counters: [u64], at: Int) -> Outcome 
   receiver.classify_in_full(counters[at])
 }
 
-// The full state machine accepts each frame of a run that's in order.
-proof fn run_is_accepted(start: Receiver, counters: [u64], from: Int, to: Int) {
+// The full state machine accepts each frame of a run that's in order. Here and in `unbroken_run`,
+// an importer's proof needs the positions to be Sizes, to show that they fit a u64.
+proof fn run_is_accepted(start: Receiver, counters: [u64], from: Size, to: Size) {
   spec before = start.state_after(counters, from)
 
   require 0 <= from <= to <= counters.size
@@ -97,7 +98,7 @@ proof fn run_is_accepted(start: Receiver, counters: [u64], from: Int, to: Int) {
 }
 
 // A run in which each counter follows the one before is in order.
-proof fn unbroken_run(before: Receiver, counters: [u64], from: Int, to: Int) {
+proof fn unbroken_run(before: Receiver, counters: [u64], from: Size, to: Size) {
   require 0 <= from <= to <= counters.size
   require if from < to { counters[from] == before.expected }
   require every i in from + 1..to { counters[i] == before.config.counter_after(counters[i - 1]) }

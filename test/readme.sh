@@ -23,3 +23,7 @@ test -s wanted
 stet build -o example
 ./example > printed
 diff -u wanted printed
+
+# An importer proves again whatever it relies on, and that can fail where the package's proof passes.
+{ echo 'must not panic'; readme_block stet; } > src/main.stet
+stet prove

@@ -3,7 +3,7 @@
 import random
 import seqguard { Config, Outcome, Receiver }
 
-// The package's own claims about the heap are checked in its own build, and not in an importer's.
+// The package's claims are only checked for its own build, so an importer has to make them again.
 fn cycle(
   edit batched: Receiver,
   edit stepped: Receiver,
@@ -13,6 +13,8 @@ fn cycle(
   require outcomes.size == counters.size
   claim never allocates
   claim never frees
+  claim never panics
+  claim terminates
 
   var reference = copy batched
   batched.classify_batch(counters, edit outcomes)
