@@ -61,7 +61,7 @@ To measure yours, run `stet build bench/main.stet -o tmp/bench && tmp/bench`. be
 ## What's proved
 These hold for every width and setting, whatever counters arrive.
 - `classify` and `classify_batch` give exactly the verdicts, missing counts and final state that the full state machine gives frame by frame, however a stream is cut into single frames and batches.
-- `classify` skips the state machine for a frame that's in order.
+- Once the first frame has come, `classify` skips the state machine for a frame that's in order, and `classify_batch` for a batch that's all in order.
 - A verdict is lost exactly when its missing count is past the tolerance.
 - Between one ok or lost frame and the next there are at most `max_repeats` repeated verdicts.
 - A counter that's too large for the width is wrong-sequence, and changes nothing.
@@ -79,6 +79,6 @@ These are about the frames that the sender really sent, across any wrap, at 64 b
 - That a batch has as many outcomes as counters is checked on every call, and a mismatch panics. Tests show that it does, in an optimized program too.
 - The compiler checks that classifying never allocates or frees, in this package's build and in one program that imports it. To have it check yours, put `claim never allocates` and `claim never frees` on the function that calls the package. It doesn't check a JavaScript build.
 - Which error `Config` gives, its wording and the demo are only tested.
-- The times above, and that a clean batch is passed over quickly, are only measured by hand.
+- The times above, and so what the vector instructions gain, are only measured by hand.
 
 The tests also compare streams with a separate model of the rules, at tolerances and repeat limits of all sizes, and clean and noisy batches with the full state machine. `stet test --scripts` adds the package to new programs. One is the example above, whose output is compared with this page. Another compares optimized builds, with and without AVX-512, with the full state machine on 28 million frames.

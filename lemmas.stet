@@ -111,6 +111,18 @@ proof fn unbroken_run(before: Receiver, counters: [u64], from: Size, to: Size) {
   }
 }
 
+// The frames that the full state machine expects are those that count up from where it started.
+proof fn order_counts_up(start: Receiver, counters: [u64], frames: Size) {
+  require frames <= counters.size and start.is_in_order(counters)
+  decreases frames
+  claim every i in 0..frames { counters[i] == start.expected_after(u64(i)) }
+
+  if frames > 0 {
+    order_counts_up(start, counters, frames - 1)
+    run_is_accepted(start, counters, 0, frames - 1)
+  }
+}
+
 // A batch can be cut anywhere.
 internal proof fn slice_agrees(start: Receiver, counters: [u64], from: Int, to: Int) {
   spec before = start.state_after(counters, from)

@@ -9,6 +9,16 @@ const block_size = 8
 // A batch is tested this many frames at a time.
 const window_size = 64
 
+// Neither form of the state machine has been run.
+spec fn skips_state_machine() -> Bool {
+  Receiver.classify_in_full never called and Receiver.step never called
+}
+
+// Each frame is the one that the full state machine would expect by then.
+spec fn Receiver.is_in_order(self, counters: [u64]) -> Bool {
+  every i in 0..counters.size { counters[i] == @state_after(counters, i).expected }
+}
+
 // Says what a frame means, and updates the receiver.
 pub inline fn Receiver.classify(edit self, counter: u64) -> Outcome {
   claim same as Receiver.classify_in_full
@@ -16,10 +26,7 @@ pub inline fn Receiver.classify(edit self, counter: u64) -> Outcome {
   claim never frees
   claim terminates
 
-  // A frame that's in order skips the state machine, in both of its forms.
-  claim if counter == old @expected {
-    Receiver.classify_in_full never called and Receiver.step never called
-  }
+  claim if counter == old @expected { skips_state_machine() }
 
   // A receiver that hasn't started takes any counter, so it needs no test of its own here.
   if counter != @expected { return @classify_unexpected(counter) }
@@ -37,6 +44,9 @@ pub simd fn Receiver.classify_batch(edit self, counters: [u64], edit outcomes: [
   claim never frees
   claim terminates
 
+  // A batch that's all in order skips the state machine too.
+  claim if (old self).is_in_order(counters) { skips_state_machine() }
+
   if counters.size <= window_size {
     @classify_window(counters, edit outcomes)
   } else {
@@ -48,6 +58,7 @@ simd fn Receiver.classify_windows(edit self, counters: [u64], edit outcomes: [Ou
   require outcomes.size == counters.size
   claim self == (old self).state_after(counters, counters.size)
   claim every i in 0..counters.size { outcomes[i] == (old self).outcome_at(counters, i) }
+  claim if (old self).is_in_order(counters) { skips_state_machine() }
 
   for start in 0..counters.size by window_size {
     // Each window starts from the state that the full machine has reached there.
@@ -64,8 +75,12 @@ inline fn Receiver.classify_window(edit self, counters: [u64], edit outcomes: [O
   proved require counters.size <= window_size
   claim self == (old self).state_after(counters, counters.size)
   claim every i in 0..counters.size { outcomes[i] == (old self).outcome_at(counters, i) }
+  claim if (old self).is_in_order(counters) { skips_state_machine() }
 
   if counters.size <= block_size { return @classify_each(counters, edit outcomes) }
+
+  spec is_clean = @is_in_order(counters)
+  proof if is_clean { order_counts_up(self, counters, counters.size) }
 
   // This always does a whole window's blocks, and those that would pass the end go over the last
   // frames again. That's quicker than a loop whose length the processor can't predict.
@@ -79,6 +94,10 @@ inline fn Receiver.classify_window(edit self, counters: [u64], edit outcomes: [O
       every i in 0..min(block * block_size, counters.size) {
         counters[i] == @expected_after(u64(i))
       }
+    }
+
+    invariant if is_clean {
+      every k in 0..block_size { differences[k] == 0 }
     }
 
     at = min(block * block_size, counters.size - block_size)
@@ -110,6 +129,12 @@ inline fn Receiver.compare_block(
     if differences[i - at] == 0 { counters[i] == @expected_after(u64(i)) }
   }
 
+  claim every k in 0..block_size {
+    if (old differences)[k] == 0 and counters[at + k] == @expected_after(u64(at + k)) {
+      differences[k] == 0
+    }
+  }
+
   for k in 0..block_size {
     differences[k] |= counters[at + k] ^ @expected_after(u64(at + k))
   }
@@ -118,8 +143,13 @@ inline fn Receiver.compare_block(
 fn Receiver.classify_each(edit self, counters: [u64], edit outcomes: [Outcome]) {
   require outcomes.size == counters.size
   claim same as Receiver.classify_batch_in_full
+  claim if (old self).is_in_order(counters) { skips_state_machine() }
 
-  for at, counter in counters { outcomes[at] = @classify(counter) }
+  for at, counter in counters {
+    invariant self == (old self).state_after(counters, at)
+
+    outcomes[at] = @classify(counter)
+  }
 }
 
 // Sets bit k if `row[k]` isn't zero, which takes one vector comparison.
