@@ -66,7 +66,7 @@ These hold for every width and setting, whatever counters arrive.
 - Between one ok or lost frame and the next there are at most `max_repeats` repeated verdicts.
 - A counter that's too large for the width is wrong-sequence, and changes nothing.
 - Classifying a frame or a batch always ends, and can't panic if the batch has as many outcomes as counters. So a program that says `must not panic` can use the package.
-- `Config` accepts exactly the settings described above, and keeps them as given.
+- `Config` accepts exactly the settings described above, and keeps them as given. Its error names the bad width, or else the largest tolerance that it would accept.
 
 These are about the frames that the sender really sent, across any wrap, at 64 bits too (proved.stet and streams.stet). They hold for a whole stream, with gaps, repeats and late frames mixed in any way.
 - Each frame gets the table's verdict and missing count. So a frame in order is ok, a gap is counted exactly, and a repeated or late frame is never ok.
@@ -78,7 +78,7 @@ These are about the frames that the sender really sent, across any wrap, at 64 b
 ## What's checked or only tested
 - That a batch has as many outcomes as counters is checked on every call, and a mismatch panics. Tests show that it does, in an optimized program too.
 - The compiler checks that classifying never allocates or frees, in this package's build and in one program that imports it. To have it check yours, put `claim never allocates` and `claim never frees` on the function that calls the package. It doesn't check a JavaScript build.
-- Which error `Config` gives, its wording and the demo are only tested.
+- The wording of `Config`'s errors, and the demo, are only tested.
 - The times above, and so what the vector instructions gain, are only measured by hand.
 
 The tests also compare streams with a separate model of the rules, at tolerances and repeat limits of all sizes, and clean and noisy batches with the full state machine. `stet test --scripts` adds the package to new programs. One is the example above, whose output is compared with this page. Another compares optimized builds, with and without AVX-512, with the full state machine on 28 million frames.

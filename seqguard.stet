@@ -38,6 +38,13 @@ pub fn Config.new(width: Int, tolerance: u64, max_repeats: u64) -> Config fails 
     result.width == width and result.tolerance == tolerance and result.max_repeats == max_repeats
   }
 
+  // A refusal names the width that's wrong, or else the largest tolerance that would do.
+  claim if 1 <= width <= 64 {
+    succeeds or (fails :tolerance_above(limit) and 2 * (limit + 1) == 1 << width)
+  } else {
+    fails :width_out_of_range(width)
+  }
+
   if not (1 <= width <= 64) { fail :width_out_of_range(width) }
   largest_counter = u64.max_value() >> (64 - width)
   if tolerance > largest_counter / 2 { fail :tolerance_above(largest_counter / 2) }

@@ -7,7 +7,7 @@ test "the width sets the largest counter" {
 
 test "a width outside 1 to 64 is refused" {
   width = each(Int.min_value(), -1, 0, 65, Int.max_value())
-  expect Config(width, 0, 0) fails :width_out_of_range(_)
+  expect Config(width, 0, 0) fails :width_out_of_range(width)
 }
 
 test "the tolerance has to be under half a lap" {
