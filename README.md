@@ -56,6 +56,8 @@ These are nanoseconds a frame for one long stream, on one x86-64 server with AVX
 | 1 in 100 | 0.6 | 1.6 | 1.9 |
 | Half | 3.1 | 6.4 | 4.3 |
 
+Random faults aren't a batch's worst case. A long run of late frames, as in a replay or after a sender restarts, took 5.1 ns a frame in `classify_batch`, 2.6 in `classify` and 1.1 in the full machine. Allow for that in a cycle's time.
+
 To measure yours, run `stet build bench/main.stet -o tmp/bench && tmp/bench`. bench/controller.stet is built the same way, and times a controller that serves 1,024 connections with single frames and short batches. There a frame took 2.2 to 3.5 ns, as the server's load varied. About half of that was the controller's own loop and its reading of the outcomes.
 
 ## What's proved

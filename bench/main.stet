@@ -15,10 +15,15 @@ fn traffic(frames: Size, fault_percent: Int) -> List<u64> {
   counters
 }
 
-fn compare(frames: Size, fault_percent: Int) {
+// Makes one frame, and then a replay of all those that led up to it.
+fn replay(frames: Size) -> List<u64> {
+  List.filled_by(frames, at => u64(if at == 0 { frames } else { at }))
+}
+
+fn compare(stream: List<u64>, faults: Str) {
   config = Config(16, 2, 1)
-  inputs = timing.inputs_with_size([traffic(frames, fault_percent)], "frames", batch => batch.size)
-  var outcomes = List.filled(frames, Outcome { verdict: :lost })
+  inputs = timing.inputs_with_size([stream], "frames", batch => batch.size)
+  var outcomes = List.filled(stream.size, Outcome { verdict: :lost })
   report = timing.run((edit bench) => {
     bench.time("full machine", inputs, counters => {
       var receiver = Receiver(config)
@@ -41,12 +46,14 @@ fn compare(frames: Size, fault_percent: Int) {
 
   // Reading the outcomes keeps the compiler from dropping the work of writing them.
   ok_count = outcomes.count(outcome => outcome.verdict is :ok)
-  Console.print("{frames} frames with {fault_percent}% faults, of which {ok_count} are ok")
+  Console.print("{stream.size} frames with {faults}, of which {ok_count} are ok")
   Console.print(report.comparison_text("full machine"))
 }
 
 fn main() {
   for (frames, fault_percent) in [(4, 0), (1000, 0), (50_000, 1), (50_000, 50), (10_000_000, 0)] {
-    compare(frames, fault_percent)
+    compare(traffic(frames, fault_percent), "{fault_percent}% faults")
   }
+
+  compare(replay(30_000), "a long replay")
 }
