@@ -41,9 +41,13 @@ demo/main.stet is a small controller, which `stet build demo/main.stet -o tmp/de
 | Behind, by less than half a lap | `:wrong_sequence` | 0 | Stays as it was |
 | Too large for the width, even if it's the first | `:wrong_sequence` | 0 | Stays as it was |
 
-Each call updates the `Receiver` in place, and its fields `has_started`, `expected` and `repeats` can be read. No fault latches, so the controller has to remember one, as the demo does. Make a new `Receiver` when the sender restarts.
+Each call updates the `Receiver` in place, and its fields `has_started`, `expected` and `repeats` can be read. `expected` means nothing until it has started. No fault latches, so the controller has to remember one, as the demo does. Make a new `Receiver` when the sender restarts.
 
-A counter can't show silence or whole laps. An outage that skips half a lap or more, or a frame that's that old, is judged by where its counter lands, and may even be ok. So keep a watchdog timer too, and choose a width whose half lap outlasts it.
+## What a counter can't tell you
+- **A long outage.** Silence and whole laps don't show at all. An outage that skips half a lap or more may never be called lost: its frames can be wrong-sequence until the counter comes round, and then ok with nothing missing. So treat wrong-sequence as a fault too, keep a watchdog timer that only ok frames reset, and choose a width whose half lap outlasts it.
+- **A very old frame.** One that's half a lap old or more may look new, and be ok. A watchdog won't notice, since the other frames keep coming. So half a lap also has to outlast the longest that the bus can hold a frame back.
+- **A stray counter.** The receiver moves to the first counter that it gets, and to a lost one. If that was corrupt or left over from before a restart, the real frames are refused until they pass it, which can take half a lap. Make a new `Receiver` to recover.
+- **Any loss, at the largest tolerance.** With a tolerance of half a lap less one, no frame is ever called lost. A width of 1 allows no other.
 
 ## Speed
 `classify` handles a frame that's in order with one comparison. `classify_batch` tests up to 64 frames at once with vector instructions, and runs the state machine only on those that are out of order, or on all of them if many are. So if you have more than eight frames in hand, pass them as a batch. `classify_in_full` and `classify_batch_in_full` are the full state machine, for reference.

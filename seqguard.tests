@@ -76,6 +76,31 @@ test "an outage of half a lap or more is wrong-sequence until the counter comes 
   expect story(Config(3, 1, 1), [0, 6, 7, 0, 1]) == "ok wrong_sequence wrong_sequence repeated ok"
 }
 
+test "a frame that's nearly a lap old is ok, and takes the place of a new one" {
+  // The second 0 is the first one again, and the third is the sender's new frame.
+  expect story(Config(3, 0, 1), [0, 1, 2, 3, 4, 5, 6, 7, 0, 0, 1])
+    == "ok ok ok ok ok ok ok ok ok repeated ok"
+}
+
+test "a replay from over half a lap back is lost once, and then ok" {
+  expect story(Config(3, 0, 0), [0, 1, 2, 3, 4, 5, 0, 1, 2]) == "ok ok ok ok ok ok lost+2 ok ok"
+}
+
+test "a stray counter far ahead leaves the real frames behind, even if it's the first" {
+  expect story(Config(32, 2, 1), [0, 1, 1000, 2, 3])
+    == "ok ok lost+998 wrong_sequence wrong_sequence"
+  expect story(Config(32, 2, 1), [1000, 0, 1]) == "ok wrong_sequence wrong_sequence"
+}
+
+test "at the largest tolerance nothing is lost, and two counters half a lap apart stay ok" {
+  expect not story(Config(4, 7, 0), [0, u64(each(0..16))]).contains("lost")
+  expect story(Config(4, 7, 0), [0, 8, 0, 8]) == "ok ok+7 ok+7 ok+7"
+}
+
+test "small gaps never add up to a lost verdict" {
+  expect story(Config(8, 2, 0), [0, 3, 6, 9, 12]) == "ok ok+2 ok+2 ok+2 ok+2"
+}
+
 test "a counter that doesn't fit the width is refused, and changes nothing" {
   expect story(Config(4, 0, 0), [16, 15, 16, 0]) == "wrong_sequence ok wrong_sequence ok"
 }
