@@ -1,23 +1,39 @@
 # Notes
 
 ## Open questions
-SPEC.md names the four verdicts, but doesn't say where each one begins. These are the readings that were chosen.
-- **Is a gap within the tolerance ok?** Here it is, and the skipped frames are reported as missing. The tolerance counts skipped frames, so 0 allows no gap.
-- **Is the missing count per frame, or a running total?** Here it's per frame: those skipped just before this one. Many small gaps never add up to a lost verdict.
-- **Is a far counter ahead or behind?** A wrapping counter can't tell. Here it's ahead by up to half a lap, and otherwise behind, which is wrong-sequence. So an outage that skips half a lap or more may never be called lost: its frames are wrong-sequence until the counter comes round again, and one that skips whole laps isn't seen at all. A tolerance of half a lap or more is refused, as it would let late frames through as ok. The alternative is to call every jump past the tolerance lost, which would call a late frame lost too.
-- **Should the largest tolerance be allowed?** Here it is, though at half a lap less one no frame is ever called lost, and counters 0, 8, 0, 8 at a width of 4 are all ok. Refusing it would also rule out a width of 1.
-- **What is one repeat too many?** Here it's wrong-sequence, so that lost always means a gap.
-- **Should a fault latch?** Here it doesn't. The receiver carries on from a lost frame, and from where it was before a wrong-sequence one. Holding the outputs safe is left to the controller. So a replay from over half a lap back is lost once and then ok, and one stray counter far ahead has the real frames refused until they pass it. The alternative is to refuse everything after a fault, until the controller resets it.
-- **Can the first frame be trusted?** Here any first counter that fits the width is ok, with nothing missing.
+- **Should a supervised connection report frames as missing that did arrive?** Here it can, after a frame that's behind, since the ticket makes that one the newest. At a tolerance of 2, the 13 in 10, 11, 12, 9, 13 is lost with 3 missing. The ticket only spells out that an old frame can then be ok again (rule 7), and it's taken to set aside rules 5 and 6 in the same way. The connection is safe by then, so nothing is acted on.
 
 ## Rules that must always hold
+These hold for a plain receiver and for a supervised connection.
+
 1. The missing-frame count never goes past the tolerance without a lost verdict.
 2. A stuck sender gets no more repeats than are tolerated.
-3. The short path gives exactly the verdicts, counts and final state that the full state machine gives frame by frame, and skips that machine while frames come in order.
-4. Classifying a frame never touches the heap, and never crashes or hangs the controller.
+3. The short path gives exactly the answers and final state that the full state machine gives frame by frame, and skips that machine while frames come in order. So a batch is the same as its frames one by one.
+4. Classifying a frame and supervising a connection never touch the heap, and never crash or hang the controller.
 
-The rest hold while every frame so far has been less than half a lap behind the newest one, or at most half a lap ahead of it.
+The next three hold while every frame so far has been less than half a lap behind the newest one, or at most half a lap ahead of it. On a supervised connection they hold until a frame is behind, as that one becomes the newest.
 
 5. A frame that arrives in order is ok, and zero after the largest counter is in order.
 6. Each missing count is the number of frames that were really skipped, and together they count each skipped frame once.
 7. A frame that's repeated or late is never ok. So no frame is ok twice, and ok frames only go forward.
+
+The rest are for a supervised connection.
+
+8. From start-up or any fault, no frame is acted on until there has been a fresh clean run and then an acknowledgement.
+9. No call leaves a connection live more than the timeout after its last ok frame.
+10. While a connection stays live, the frames acted on only go forward, and none is acted on twice, within the same half-lap limit.
+
+## Other rules
+The owner has settled these readings of SPEC.md for the plain receiver.
+- A gap within the tolerance is ok, and the skipped frames are reported as missing. The tolerance counts skipped frames, so 0 allows no gap.
+- The missing count is per frame. Many small gaps never add up to a lost verdict.
+- A far counter is ahead by up to half a lap, and otherwise behind, which is wrong-sequence. So an outage of half a lap or more may never be called lost. A tolerance of half a lap or more is refused.
+- The largest tolerance, half a lap less one, is allowed, though no frame is then ever called lost.
+- One repeat too many is wrong-sequence, so that lost always means a gap.
+- No fault latches. The receiver carries on from a lost frame, and from where it was before a wrong-sequence one.
+- Any first counter that fits the width is ok, with nothing missing.
+
+These are for a supervised connection.
+- Only a frame with something missing can be a budget fault. So a sum that's already over the budget doesn't stop the clean run that clears it.
+- The frame after a gap isn't part of the new clean run, and nor is a lost or wrong-sequence one.
+- If the timeout and the run are both 0, the refusal names the timeout.
