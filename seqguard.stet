@@ -3,7 +3,7 @@
 
 pub module
 
-part short_path, faults, lemmas
+part short_path, faults, lemmas, supervised
 
 // A panic would stop a controller in the middle of its cycle.
 must not panic
