@@ -44,3 +44,129 @@ pub fn Settings.new(config: Config, timeout: u64, run: u64, budget: u64) -> Sett
   if run == 0 { fail :zero_run }
   Settings { config, timeout, run, budget }
 }
+
+// Why a connection is safe.
+pub type Cause =
+  | start_up        // It has never been live.
+  | clock           // A call's time was earlier than the previous call's.
+  | timeout         // More than the timeout passed after an ok frame.
+  | lost            // A frame was lost.
+  | wrong_sequence  // A frame was wrong-sequence.
+  | budget          // The missing counts of ok frames added up to more than the budget.
+
+// A frame should be acted on only if `should_act` says so, since it can be ok on a safe connection.
+pub data Decision { verdict: Verdict, should_act: Bool = false, missing: u64 = 0 }
+
+pub type Acknowledgement = accepted | refused
+
+// The state of one supervised connection, as of its last call. Like a Receiver, it's a plain value.
+pub type Connection {
+  pub readonly settings: Settings,
+  pub readonly cause: Cause?,  // Why it's safe, or none while it's live.
+
+  internal readonly receiver: Receiver,
+  internal readonly last_call_time: u64,
+  internal readonly last_ok_time: u64?,
+  internal readonly clean_frames: u64,  // How much of a clean run there has been.
+  internal readonly budget_left: u64,   // This counts down, since a sum could pass 64 bits.
+}
+  claim @clean_frames <= @settings.run
+
+pub fn Connection.new(settings: Settings) -> Connection {
+  claim result.settings == settings and result.cause == :start_up and not result.is_ready()
+
+  Connection {
+    settings,
+    cause: :start_up,
+    receiver: Receiver(settings.config),
+    last_call_time: 0,
+    last_ok_time: none,
+    clean_frames: 0,
+    budget_left: settings.budget,
+  }
+}
+
+pub fn Connection.is_live(self) -> Bool { @cause is none }
+
+// Whether it's safe, and only waiting for an acknowledgement.
+pub fn Connection.is_ready(self) -> Bool { not @is_live() and @clean_frames == @settings.run }
+
+// Checks the time, as every call does first. Call it in any cycle that brings no frame.
+pub inline fn Connection.poll(edit self, now: u64) {
+  claim never allocates
+  claim never frees
+  claim terminates
+
+  if now < @last_call_time { @trip(:clock) }
+  @last_call_time = now
+
+  // The last ok frame is later than now if the clock has gone back.
+  if @last_ok_time is some(then) and now > then and now - then > @settings.timeout {
+    @trip(:timeout)
+  }
+}
+
+// Makes the connection live if it's ready. A refused acknowledgement is forgotten.
+pub fn Connection.acknowledge(edit self, now: u64) -> Acknowledgement {
+  claim never allocates
+  claim never frees
+  claim terminates
+
+  @poll(now)
+  if not @is_ready() { return :refused }
+  @cause = none
+  :accepted
+}
+
+// The full state machine, which defines what every frame means to a supervised connection.
+pub fn Connection.classify_in_full(edit self, counter: u64, now: u64) -> Decision {
+  claim never allocates
+  claim never frees
+  claim terminates
+
+  @poll(now)
+  Outcome { verdict, missing } = @receiver.classify_in_full(counter)
+  match verdict {
+    :ok => {
+      @last_ok_time = now
+      if missing == 0 { @count_clean_frame() } else { @count_gap(missing) }
+    }
+    :repeated => {}
+    :lost => @trip(:lost)
+    :wrong_sequence => {
+      @trip(:wrong_sequence)
+      @receiver.follow_sender_back(counter)
+    }
+  }
+
+  Decision { verdict, missing, should_act: verdict is :ok and @is_live() }
+}
+
+inline fn Connection.trip(edit self, cause: Cause) {
+  if @is_live() { @cause = cause }
+  @clean_frames = 0
+}
+
+fn Connection.count_clean_frame(edit self) {
+  if @clean_frames < @settings.run { @clean_frames += 1 }
+  if @clean_frames == @settings.run { @budget_left = @settings.budget }
+}
+
+fn Connection.count_gap(edit self, missing: u64) {
+  @clean_frames = 0
+  if missing > @budget_left {
+    @budget_left = 0
+    @trip(:budget)
+  } else {
+    @budget_left -= missing
+  }
+}
+
+// Makes a wrong-sequence frame the newest, unless it's oversized or is one repeat too many. Old
+// frames can then be ok again, so this is only for a connection that has tripped.
+fn Receiver.follow_sender_back(edit self, counter: u64) {
+  next = @config.counter_after(counter)
+  if counter > @config.largest_counter or next == @expected { return }
+  @expected = next
+  @repeats = 0
+}

@@ -1,4 +1,5 @@
-import seqguard { Config, Settings, SettingsError }
+// A supervised connection's cases, one at a time. `13@4` is counter 13 at time 4.
+import seqguard { Config, Connection, Decision, Settings, SettingsError }
 
 const most = u64.max_value()
 
@@ -17,3 +18,129 @@ test "any other settings are kept as given" {
 
 expect "{SettingsError.zero_timeout}" == "the timeout has to be at least 1 tick"
 expect "{SettingsError.zero_run}" == "the run has to be at least 1 frame"
+
+fn number(text: Str) -> u64 { text.to_u64() else panic("a script has a bad number") }
+
+// The verdict, or `acted` for an ok frame that's acted on, and then any missing count.
+fn word_for(decision: Decision) -> Text {
+  expect decision.verdict is :ok or not decision.should_act
+  word = if decision.should_act { "acted" } else { decision.verdict.name }
+  if decision.missing == 0 { "{word}" } else { "{word}+{decision.missing}" }
+}
+
+// Makes calls such as `13@4`, `poll@5` and `ack@6`, and returns their answers. The state that they
+// leave comes after a colon.
+fn play(edit connection: Connection, script: Str) -> Text {
+  var words = List<Text>()
+  for call in script.words() {
+    (what, time) = call.cut('@')
+    now = number(time else "")
+    match what {
+      "poll" => connection.poll(now)
+      "ack" => words.push(connection.acknowledge(now).name)
+      else => words.push(word_for(connection.classify_in_full(number(what), now)))
+    }
+  }
+
+  state = connection.cause?.name else "live"
+  "{words.join(" ")}: {state}{if connection.is_ready() { ", ready" } else { "" }}"
+}
+
+fn new_connection() -> Connection {
+  Connection(Settings(Config(8, 2, 1), timeout: 10, run: 3, budget: 4))
+}
+
+fn live_connection() -> Connection {
+  var connection = new_connection()
+  expect play(edit connection, "10@0 11@1 12@2 ack@2") == "ok ok ok accepted: live"
+  connection
+}
+
+test "start-up takes a clean run and then an acknowledgement" {
+  var connection = new_connection()
+  expect play(edit connection, "") == ": start_up"
+  expect play(edit connection, "10@0 11@1 ack@1 11@2") == "ok ok refused repeated: start_up"
+  expect play(edit connection, "12@3") == "ok: start_up, ready"
+  expect play(edit connection, "13@4") == "ok: start_up, ready"
+  expect play(edit connection, "ack@4 14@5 ack@5") == "accepted acted refused: live"
+}
+
+test "silence trips it, and a repeat doesn't break the silence" {
+  var connection = live_connection()
+  expect play(edit connection, "poll@12") == ": live"
+  expect play(edit connection, "13@12 13@20") == "acted repeated: live"
+  expect play(edit connection, "14@23") == "ok: timeout"
+  expect play(edit connection, "15@24 16@25") == "ok ok: timeout, ready"
+  expect play(edit connection, "ack@36") == "refused: timeout"
+}
+
+test "a poll or an acknowledgement sees a timeout or a clock fault by itself" {
+  (script, answer) = each(
+    ("poll@13", ": timeout"),
+    ("ack@13", "refused: timeout"),
+    ("poll@1", ": clock"),
+    ("ack@1", "refused: clock"),
+  )
+
+  var connection = live_connection()
+  expect play(edit connection, script) == answer
+}
+
+test "the sender is found again after a stray counter" {
+  var connection = live_connection()
+  expect play(edit connection, "100@3 13@4 14@5 15@6") == "lost+87 wrong_sequence ok ok: lost"
+  expect play(edit connection, "16@7") == "ok: lost, ready"
+  expect play(edit connection, "ack@7 17@8") == "accepted acted: live"
+}
+
+test "small gaps add up, until a clean run clears them" {
+  var connection = live_connection()
+  expect play(edit connection, "15@3 18@4 19@5 20@6") == "acted+2 acted+2 acted acted: live"
+  var cleared = copy connection
+  expect play(edit connection, "22@7") == "ok+1: budget"
+  expect play(edit cleared, "21@7 24@8") == "acted acted+2: live"
+}
+
+test "a budget that's overspent doesn't stop the recovery, and is whole after it" {
+  var connection = live_connection()
+  expect play(edit connection, "15@3 18@3 21@3 22@3 23@3") == "acted+2 acted+2 ok+2 ok ok: budget"
+  expect play(edit connection, "24@3 ack@3 27@3 30@3") == "ok accepted acted+2 acted+2: live"
+}
+
+test "a stuck sender trips it, and moves nothing" {
+  var connection = live_connection()
+  expect play(edit connection, "12@3") == "repeated: live"
+  expect play(edit connection, "12@4") == "wrong_sequence: wrong_sequence"
+  expect play(edit connection, "12@5 256@6 13@7")
+    == "wrong_sequence wrong_sequence ok: wrong_sequence"
+}
+
+test "a frame that's behind becomes the newest, with no repeats counted" {
+  var connection = live_connection()
+  expect play(edit connection, "12@2 9@2 9@2 9@2 13@2")
+    == "repeated wrong_sequence repeated wrong_sequence lost+3: wrong_sequence"
+}
+
+test "of two faults at once, the clock is the cause" {
+  var connection = live_connection()
+  expect play(edit connection, "200@1 201@2 202@3") == "wrong_sequence ok ok: clock"
+  expect play(edit connection, "203@4") == "ok: clock, ready"
+}
+
+test "the frame that finds a clock fault counts towards the new run" {
+  var connection = live_connection()
+  expect play(edit connection, "13@0 14@0 15@1 ack@1") == "ok ok ok accepted: live"
+}
+
+test "any gap or fault breaks a clean run while it's safe, and the first cause is kept" {
+  var connection = new_connection()
+  expect play(edit connection, "10@20 11@20 12@20") == "ok ok ok: start_up, ready"
+  _ = play(edit connection, each("14@20", "99@20", "5@20", "256@20", "poll@19", "poll@31"))
+  expect play(edit connection, "") == ": start_up"
+}
+
+test "a replay can't be told from a restart, so an acknowledgement has it acted on" {
+  var connection = live_connection()
+  expect play(edit connection, "13@3 9@4 10@4 11@4 12@4 ack@4 13@4")
+    == "acted wrong_sequence ok ok ok accepted acted: live"
+}
