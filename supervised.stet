@@ -142,6 +142,22 @@ pub fn Connection.classify_in_full(edit self, counter: u64, now: u64) -> Decisio
   Decision { verdict, missing, should_act: verdict is :ok and @is_live() }
 }
 
+// Steps the full state machine through a batch, frame by frame. An empty batch is a poll.
+pub fn Connection.classify_batch_in_full(
+  edit self,
+  counters: [u64],
+  now: u64,
+  edit decisions: [Decision],
+) {
+  require decisions.size == counters.size
+  claim never allocates
+  claim never frees
+  claim terminates
+
+  if counters.is_empty() { return @poll(now) }
+  for at, counter in counters { decisions[at] = @classify_in_full(counter, now) }
+}
+
 inline fn Connection.trip(edit self, cause: Cause) {
   if @is_live() { @cause = cause }
   @clean_frames = 0

@@ -28,8 +28,14 @@ fn word_for(decision: Decision) -> Text {
   if decision.missing == 0 { "{word}" } else { "{word}+{decision.missing}" }
 }
 
-// Makes calls such as `13@4`, `poll@5` and `ack@6`, and returns their answers. The state that they
-// leave comes after a colon.
+fn play_batch(edit connection: Connection, counters: [u64], now: u64) -> List<Text> {
+  var decisions = List.filled(counters.size, Decision { verdict: :lost, should_act: true })
+  connection.classify_batch_in_full(counters, now, edit decisions)
+  decisions.map(word_for)
+}
+
+// Makes calls such as `13@4`, the batch `14,15@4`, `poll@5` and `ack@6`, and returns their answers.
+// The state that they leave comes after a colon.
 fn play(edit connection: Connection, script: Str) -> Text {
   var words = List<Text>()
   for call in script.words() {
@@ -38,6 +44,9 @@ fn play(edit connection: Connection, script: Str) -> Text {
     match what {
       "poll" => connection.poll(now)
       "ack" => words.push(connection.acknowledge(now).name)
+      "" => words.append(play_batch(edit connection, [], now))
+      _ if what.has(',') =>
+        words.append(play_batch(edit connection, what.split(',').map(number), now))
       else => words.push(word_for(connection.classify_in_full(number(what), now)))
     }
   }
@@ -143,4 +152,33 @@ test "a replay can't be told from a restart, so an acknowledgement has it acted 
   var connection = live_connection()
   expect play(edit connection, "13@3 9@4 10@4 11@4 12@4 ack@4 13@4")
     == "acted wrong_sequence ok ok ok accepted acted: live"
+}
+
+test "a restart inside a batch stops the acting there" {
+  var connection = live_connection()
+  expect play(edit connection, "13,14,0,1,2,3@3")
+    == "acted acted wrong_sequence ok ok ok: wrong_sequence, ready"
+  expect play(edit connection, "5@4") == "ok+1: wrong_sequence"
+}
+
+test "a batch that finds a timeout or a clock fault counts towards the new run" {
+  (now, cause) = each((13, "timeout"), (1, "clock"))
+  var connection = live_connection()
+  expect play(edit connection, "12,13,14,15@{now}") == "repeated ok ok ok: {cause}, ready"
+}
+
+test "an empty batch is a poll" {
+  now = each(1, 2, 12, 13)
+  var batched = live_connection(), polled = live_connection()
+  expect play(edit batched, "@{now}") == play(edit polled, "poll@{now}")
+  expect batched == polled
+}
+
+test "the largest settings, times and gaps are counted exactly" {
+  half_lap = u64(1) << 63
+  var connection =
+    Connection(Settings(Config(64, half_lap - 1, 0), timeout: most, run: 1, budget: most))
+  expect play(edit connection, "0@0 ack@0") == "ok accepted: live"
+  expect play(edit connection, "{half_lap},0,2,4@{most}")
+    == "acted+{half_lap - 1} acted+{half_lap - 1} acted+1 ok+1: budget"
 }
