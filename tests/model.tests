@@ -2,13 +2,13 @@
 // with it.
 import seqguard { Config, Outcome, Receiver }
 
-type Width = Int where 1 <= it <= 64
-type Few = Int where 0 <= it <= 3
+pub type Width = Int where 1 <= it <= 64
+pub type Few = Int where 0 <= it <= 3
 
 // A setting of any size, though often one that's small enough for a short stream to reach.
-type Setting = few(Few) | byte(u8) | large(u64) | near_largest(Few)
+pub type Setting = few(Few) | byte(u8) | large(u64) | near_largest(Few)
 
-fn Setting.below(self, limit: i128) -> i128 {
+pub fn Setting.below(self, limit: i128) -> i128 {
   match self {
     :few(value) => min(i128(value), limit - 1)
     :byte(value) => min(i128(value), limit - 1)
@@ -17,7 +17,7 @@ fn Setting.below(self, limit: i128) -> i128 {
   }
 }
 
-type Model {
+pub data Model {
   width: Width,
   tolerance: i128,
   max_repeats: i128,
@@ -25,7 +25,7 @@ type Model {
   copies: Int = 0,
 }
 
-fn Model.new(width: Width, tolerance: Setting, max_repeats: Setting) -> Model {
+pub fn Model.new(width: Width, tolerance: Setting, max_repeats: Setting) -> Model {
   half_lap = i128(1) << (width - 1)
   Model {
     width,
@@ -34,13 +34,13 @@ fn Model.new(width: Width, tolerance: Setting, max_repeats: Setting) -> Model {
   }
 }
 
-fn Model.lap(self) -> i128 { i128(1) << @width }
+pub fn Model.lap(self) -> i128 { i128(1) << @width }
 
-fn receiver_like(model: Model) -> Receiver {
+pub fn receiver_like(model: Model) -> Receiver {
   Receiver(Config(model.width, u64(model.tolerance), u64(model.max_repeats)))
 }
 
-fn Model.classify(edit self, counter: i128) -> Outcome {
+pub fn Model.classify(edit self, counter: i128) -> Outcome {
   if counter >= @lap() { return Outcome { verdict: :wrong_sequence } }
   jump = if @newest is some(newest) { (counter + @lap() - newest) % @lap() } else { 1 }
   if jump == 0 {
