@@ -1,6 +1,6 @@
 // Times the short path beside the full state machine, on clean and on faulty traffic.
 import random
-import seqguard { Config, Outcome, Receiver }
+import seqguard { Config, Connection, Decision, Outcome, Receiver, Settings }
 import extra/timing
 
 // Makes 16-bit counters, of which about `fault_percent` in 100 are late, repeated or after a gap.
@@ -48,6 +48,39 @@ fn compare(stream: List<u64>, faults: Str) {
   ok_count = outcomes.count(outcome => outcome.verdict is :ok)
   Console.print("{stream.size} frames with {faults}, of which {ok_count} are ok")
   Console.print(report.comparison_text("full machine"))
+  compare_supervised(stream)
+}
+
+// Each frame is a tick after the one before, unless they come as a batch.
+fn compare_supervised(stream: List<u64>) {
+  settings = Settings(Config(16, 2, 1), timeout: 10, run: 3, budget: 4)
+  inputs = timing.inputs_with_size([stream], "frames", batch => batch.size)
+  var decisions = List.filled(stream.size, Decision { verdict: :lost })
+  report = timing.run((edit bench) => {
+    bench.time("supervised full machine", inputs, counters => {
+      var connection = Connection(settings)
+      for at, counter in counters {
+        decisions[at] = connection.classify_in_full(counter, u64(at))
+      }
+
+      connection
+    })
+
+    bench.time("supervised classify", inputs, counters => {
+      var connection = Connection(settings)
+      for at, counter in counters { decisions[at] = connection.classify(counter, u64(at)) }
+      connection
+    })
+
+    bench.time("supervised classify_batch", inputs, counters => {
+      var connection = Connection(settings)
+      connection.classify_batch(counters, 0, edit decisions[..counters.size])
+      connection
+    })
+  })
+
+  Console.print("Supervised, {decisions.count(decision => decision.verdict is :ok)} are ok")
+  Console.print(report.comparison_text("supervised full machine"))
 }
 
 fn main() {

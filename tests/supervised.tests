@@ -1,5 +1,7 @@
 // A supervised connection's cases, one at a time. `13@4` is counter 13 at time 4.
 import seqguard { Config, Connection, Decision, Settings, SettingsError }
+import sim
+import tasks
 
 const most = u64.max_value()
 
@@ -30,7 +32,7 @@ fn word_for(decision: Decision) -> Text {
 
 fn play_batch(edit connection: Connection, counters: [u64], now: u64) -> List<Text> {
   var decisions = List.filled(counters.size, Decision { verdict: :lost, should_act: true })
-  connection.classify_batch_in_full(counters, now, edit decisions)
+  connection.classify_batch(counters, now, edit decisions)
   decisions.map(word_for)
 }
 
@@ -47,7 +49,7 @@ fn play(edit connection: Connection, script: Str) -> Text {
       "" => words.append(play_batch(edit connection, [], now))
       _ if what.has(',') =>
         words.append(play_batch(edit connection, what.split(',').map(number), now))
-      else => words.push(word_for(connection.classify_in_full(number(what), now)))
+      else => words.push(word_for(connection.classify(number(what), now)))
     }
   }
 
@@ -181,4 +183,30 @@ test "the largest settings, times and gaps are counted exactly" {
   expect play(edit connection, "0@0 ack@0") == "ok accepted: live"
   expect play(edit connection, "{half_lap},0,2,4@{most}")
     == "acted+{half_lap - 1} acted+{half_lap - 1} acted+1 ok+1: budget"
+}
+
+test "a batch of any size is its frames one by one, with a gap anywhere or none" {
+  (size, now) = (each(1, 8, 63, 64, 65, 130), each(u64(1), 12, 13))
+  for gap_at in 0..=size {
+    counters = List.filled_by(size, at => u64(if at < gap_at { 13 + at } else { 14 + at }))
+    var batched = live_connection(), stepped = live_connection()
+    expect play_batch(edit batched, counters, now)
+      == counters.map(counter => word_for(stepped.classify_in_full(counter, now)))
+    expect batched == stepped
+  }
+}
+
+// Spare room matters too, since a decision left there from an earlier cycle would be acted on.
+test "a batch panics unless it has exactly one decision for each counter" {
+  (size, room) = (each(0, 1, 64, 65), each(0, 1, 64, 65))
+  sim.allow_panics(1)
+  tasks.isolated(() => {
+    var connection = new_connection(), decisions = List.filled(room, Decision { verdict: :ok })
+    connection.classify_batch(List.filled_by(size, at => u64(at)), 0, edit decisions)
+  }) catch tasks.StopReport(stop) {
+    expect stop.reason is :panic and size != room
+    return
+  }
+
+  expect size == room
 }

@@ -87,9 +87,9 @@ fn Supervisor.any_time(self, fault_percent: Int) -> u64 {
   u64(min(max(now, 0), most))
 }
 
-// Makes one call of any kind, on both.
+// Makes one call of any kind on both. Frames take the short path or the full state machine.
 fn check_call(edit connection: Connection, edit model: Supervisor, fault_percent: Int) {
-  now = model.any_time(fault_percent)
+  (now, is_in_full) = (model.any_time(fault_percent), Sim.below(4) == 0)
   match Sim.below(8) {
     0 => {
       connection.poll(now)
@@ -106,12 +106,23 @@ fn check_call(edit connection: Connection, edit model: Supervisor, fault_percent
 
       if counters.is_empty() { model.poll(now) }
       var decisions = List.filled(counters.size, Decision { verdict: :lost, should_act: true })
-      connection.classify_batch_in_full(counters, now, edit decisions)
+      if is_in_full {
+        connection.classify_batch_in_full(counters, now, edit decisions)
+      } else {
+        connection.classify_batch(counters, now, edit decisions)
+      }
+
       expect decisions == wanted
     }
     else => {
       counter = model.any_counter(fault_percent)
-      expect connection.classify_in_full(counter, now) == model.classify(counter, now)
+      decision = if is_in_full {
+        connection.classify_in_full(counter, now)
+      } else {
+        connection.classify(counter, now)
+      }
+
+      expect decision == model.classify(counter, now)
     }
   }
 
