@@ -150,6 +150,14 @@ pub fn Connection.classify_batch_in_full(
   edit decisions: [Decision],
 ) {
   require decisions.size == counters.size
+  claim self
+    == if counters.is_empty() {
+      (old self).after_poll(now)
+    } else {
+      (old self).state_after(counters, now, counters.size)
+    }
+
+  claim every i in 0..counters.size { decisions[i] == (old self).decision_at(counters, now, i) }
   claim never allocates
   claim never frees
   claim terminates

@@ -3,13 +3,28 @@
 
 part of seqguard
 
+// Neither the connection's state machine nor its receiver's has been run.
+spec fn skips_supervised_machine() -> Bool {
+  Connection.classify_in_full never called and skips_state_machine()
+}
+
+// Each frame is the one that the full state machine would expect by then.
+spec fn Connection.is_in_order(self, counters: [u64], now: u64) -> Bool {
+  every i in 0..counters.size {
+    counters[i] == @state_after(counters, now, i).receiver.expected
+  }
+}
+
 // Checks the time, says what a frame means and whether to act on it, and updates the connection.
 pub inline fn Connection.classify(edit self, counter: u64, now: u64) -> Decision {
-  tested claim same as Connection.classify_in_full
+  claim same as Connection.classify_in_full
   claim never allocates
   claim never frees
   claim terminates
 
+  claim if counter == old @receiver.expected { skips_supervised_machine() }
+
+  proof successor_wraps(@receiver.config, @receiver.expected)
   if counter != @receiver.expected { return @classify_in_full(counter, now) }
   @accept_in_order(1, now)
 }
@@ -23,14 +38,20 @@ pub simd fn Connection.classify_batch(
   edit decisions: [Decision],
 ) {
   require decisions.size == counters.size
-  tested claim same as Connection.classify_batch_in_full
+  claim same as Connection.classify_batch_in_full
   claim never allocates
   claim never frees
   claim terminates
 
+  // A batch that's all in order skips the state machine too.
+  claim if (old self).is_in_order(counters, now) { skips_supervised_machine() }
+
   if counters.is_empty() { return @poll(now) }
   for start in 0..counters.size by window_size {
+    invariant self == (old self).state_after(counters, now, min(start, counters.size))
+
     end = min(start + window_size, counters.size)
+    proof supervised_slice_agrees(old self, counters, now, start, end)
     @classify_window(counters[start..end], now, edit decisions[start..end])
   }
 }
@@ -43,16 +64,30 @@ inline fn Connection.classify_window(
 ) {
   require decisions.size == counters.size
   proved require counters.size > 0
+  claim self == (old self).state_after(counters, now, counters.size)
+  claim every i in 0..counters.size { decisions[i] == (old self).decision_at(counters, now, i) }
+  claim if (old self).is_in_order(counters, now) { skips_supervised_machine() }
+
+  proof if @is_in_order(counters, now) {
+    supervised_order_counts_up(self, counters, now, counters.size)
+  }
 
   if @receiver.expects_all(counters) {
+    proof supervised_run_is_accepted(self, counters, now, counters.size)
     decisions.fill(@accept_in_order(u64(counters.size), now))
   } else {
-    for at, counter in counters { decisions[at] = @classify(counter, now) }
+    for at, counter in counters {
+      invariant self == (old self).state_after(counters, now, at)
+
+      decisions[at] = @classify(counter, now)
+    }
   }
 }
 
 // It doesn't stop at the first difference, so that the loop can use vectors.
 inline fn Receiver.expects_all(self, counters: [u64]) -> Bool {
+  claim result == every i in 0..counters.size { counters[i] == @expected_after(u64(i)) }
+
   var differences: u64 = 0
   for at, counter in counters { differences |= counter ^ @expected_after(u64(at)) }
   differences == 0
