@@ -3,7 +3,7 @@
 part of seqguard
 
 // Masking a counter wraps it just as the full state machine's comparison does.
-proof fn successor_wraps(config: Config, counter: u64) {
+internal proof fn successor_wraps(config: Config, counter: u64) {
   spec largest = config.largest_counter
 
   require counter <= largest

@@ -1,9 +1,11 @@
 // This file is only here for its proofs, and the package's users can't import it. It states the
 // rules from the plant's side: the sender numbers its frames 0, 1, 2 and so on without wrapping,
 // and the receiver only sees what's left of each number after whole laps are taken off.
-import ./seqguard { Config, Outcome, Receiver, slice_agrees }
+import ./seqguard {
+  Cause, Config, Connection, Decision, Outcome, Receiver, Settings, slice_agrees, successor_wraps,
+}
 
-part streams
+part streams, histories
 
 // It's wider than any counter, or a 64-bit counter would never wrap in these proofs.
 pub type Frame = i128 where it >= 0
