@@ -5,7 +5,7 @@ import ./seqguard {
   Cause, Config, Connection, Decision, Outcome, Receiver, Settings, slice_agrees, successor_wraps,
 }
 
-part streams, histories
+part streams, histories, harms
 
 // It's wider than any counter, or a 64-bit counter would never wrap in these proofs.
 pub type Frame = i128 where it >= 0

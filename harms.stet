@@ -1,0 +1,174 @@
+// What must never happen to a plant, whatever calls a supervised connection has had.
+
+part of proved
+
+// Whether the calls in `from..to` hold a whole clean run, and nothing that would break one.
+spec fn History.is_clean_run(self, from: Int, to: Int) -> Bool {
+  0 <= from <= to <= @events.size
+    and (every i in from..to { not @is_unclean(i) })
+    and range_list(from, to).count(i => @is_ok(i)) >= @settings.run
+}
+
+// Whether there was a clean run from `start`, then an acknowledgement, and no fault since the run
+// began. The run's first call may have found one in the time, which comes before its frame.
+spec fn History.is_recovery(self, start: Int, acknowledged: Int, count: Int) -> Bool {
+  0 <= start < acknowledged < count <= @events.size
+    and @is_clean_run(start, acknowledged)
+    and @events[acknowledged].request is :acknowledge
+    and every i in start + 1..count { @fault(i) is none }
+}
+
+// No frame is acted on without a fresh clean run and then an acknowledgement.
+pub proof fn acting_needs_recovery(history: History, at: Int) {
+  spec acknowledged = history.last_accepted(at + 1)
+
+  require history.is_acted_on(at)
+
+  claim any start in 0..at {
+    any call in 0..at { history.is_recovery(start, call, at + 1) }
+  }
+
+  state_follows_rules(history, at)
+  live_needs_recovery(history, at + 1)
+  prove history.is_recovery(history.run_start(acknowledged), acknowledged, at + 1)
+}
+
+// No call leaves a connection live more than the timeout after its last ok frame, or before it.
+pub proof fn silence_is_never_live(history: History, count: Int) {
+  spec last_ok = history.last_ok(count)
+
+  require 0 <= count <= history.events.size
+  decreases count
+
+  claim if history.after(count).is_live() or history.clean_frames(count) > 0 {
+    last_ok >= 0
+      and 0
+        <= history.events[count - 1].now - history.events[last_ok].now
+        <= history.settings.timeout
+  }
+
+  if count > 0 {
+    silence_is_never_live(history, count - 1)
+    state_follows_rules(history, count - 1)
+  }
+}
+
+// The highest of the sender's numbers among the frames in `first..to`. `frames` has a number for
+// each call, which means nothing unless that call is a frame.
+spec fn History.newest_since(self, frames: [Frame], first: Int, to: Int) -> Int {
+  require 0 <= first < to <= @events.size and frames.size == @events.size
+  decreases to
+  claim result >= frames[first]
+
+  if to == first + 1 { return frames[first] }
+  newest = @newest_since(frames, first, to - 1)
+  if @events[to - 1].request is :frame(_) { max(newest, frames[to - 1]) } else { newest }
+}
+
+// `is_stream`'s assumption, for just the calls in `first..to`. Anything may have come before them.
+spec fn History.has_stream(self, frames: [Frame], first: Int, to: Int) -> Bool {
+  lap = 1 << @settings.config.width
+  0 <= first < to <= @events.size and frames.size == @events.size and every i in first..to {
+    if @events[i].request is :frame(counter) {
+      counter == frames[i] % lap
+        and (i == first or -(lap / 2) < frames[i] - @newest_since(frames, first, i) <= lap / 2)
+    }
+  }
+}
+
+// While a connection stays live, the frames acted on only go forward, so none is acted on twice.
+pub proof fn acting_goes_forward(history: History, frames: [Frame], first: Int, second: Int) {
+  require first < second and history.is_acted_on(first) and history.is_acted_on(second)
+  require every count in first + 1..second + 1 { history.after(count).is_live() }
+  require history.has_stream(frames, first, second + 1)
+  claim frames[first] < frames[second]
+
+  state_follows_rules(history, first)
+  state_follows_rules(history, second)
+  live_receiver_follows(history, frames, first, second + 1)
+}
+
+// Those assumptions can be met. Here the two frames that are acted on have a repeat, a poll and a
+// gap across the wrap between them.
+pub proof fn live_stream_is_covered(history: History) {
+  spec config = history.settings.config
+
+  require config.width == 4 and config.tolerance == 1 and config.max_repeats == 1
+  require history.settings.run == 1 and history.settings.budget == 1
+  require history.events == [
+    Event { request: :frame(14), now: 0 },
+    Event { request: :acknowledge, now: 0 },
+    Event { request: :frame(15), now: 1 },
+    Event { request: :frame(15), now: 1 },
+    Event { request: :poll, now: 2 },
+    Event { request: :frame(1), now: 2 },
+  ]
+
+  claim history.is_acted_on(2) and history.is_acted_on(5)
+  claim every count in 3..7 { history.after(count).is_live() }
+  claim history.has_stream([14, 0, 15, 15, 0, 17], 2, 6)
+}
+
+// The rest is what those proofs rest on.
+
+// Where the clean run that's under way after `count` calls began.
+spec fn History.run_start(self, count: Int) -> Int {
+  require 0 <= count <= @events.size
+  decreases count
+  claim 0 <= result <= count
+
+  if count == 0 or @is_unclean(count - 1) { return count }
+  if @time_fault(count - 1) is none { @run_start(count - 1) } else { count - 1 }
+}
+
+spec fn History.last_accepted(self, count: Int) -> Int {
+  require 0 <= count <= @events.size
+  decreases count
+  claim -1 <= result < count
+
+  if count == 0 or @is_accepted(count - 1) { count - 1 } else { @last_accepted(count - 1) }
+}
+
+proof fn run_is_clean(history: History, count: Int) {
+  spec start = history.run_start(count)
+
+  require 0 <= count <= history.events.size
+  decreases count
+
+  claim every i in start..count { not history.is_unclean(i) }
+  claim every i in start + 1..count { history.fault(i) is none }
+  claim history.clean_frames(count) == range_list(start, count).count(i => history.is_ok(i))
+
+  if count > 0 { run_is_clean(history, count - 1) }
+}
+
+proof fn live_needs_recovery(history: History, count: Int) {
+  spec acknowledged = history.last_accepted(count)
+
+  require 0 <= count <= history.events.size
+  decreases count
+
+  claim if history.after(count).is_live() {
+    acknowledged >= 0 and history.is_recovery(history.run_start(acknowledged), acknowledged, count)
+  }
+
+  if count > 0 {
+    live_needs_recovery(history, count - 1)
+    state_follows_rules(history, count - 1)
+    run_is_clean(history, count - 1)
+  }
+}
+
+proof fn live_receiver_follows(history: History, frames: [Frame], first: Int, to: Int) {
+  require history.has_stream(frames, first, to) and history.is_ok(first)
+  require every count in first + 1..to + 1 { history.after(count).is_live() }
+  decreases to
+
+  claim is_at(history.after(to).receiver, history.newest_since(frames, first, to))
+  claim if to > first + 1 and history.is_ok(to - 1) {
+    frames[to - 1] > history.newest_since(frames, first, to - 1)
+  }
+
+  connection_follows(history, to - 1)
+  if to > first + 1 { live_receiver_follows(history, frames, first, to - 1) }
+}
