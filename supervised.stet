@@ -72,6 +72,8 @@ pub type Connection {
 }
   claim @clean_frames <= @settings.run
 
+pub Connection is Equal
+
 pub fn Connection.new(settings: Settings) -> Connection {
   claim result.settings == settings and result.cause == :start_up and not result.is_ready()
 

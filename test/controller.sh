@@ -1,6 +1,6 @@
 #!/bin/sh
-# Builds tests/controller.stet as a program that imports the package, optimized for each vector
-# width, and runs it. On a processor with no AVX-512, both builds run the same code.
+# Builds the controllers in tests/ as programs that import the package, optimized for each vector
+# width, and runs them. On a processor with no AVX-512, both builds run the same code.
 set -eu
 
 package=$PWD
@@ -10,13 +10,20 @@ cd "$program"
 
 stet new . tool empty
 stet add "$package" plant/seqguard
-sed 's|^import seqguard|import plant/seqguard|' "$package/tests/controller.stet" > src/main.stet
-stet prove
 
-for flags in "" --no-avx512; do
-  stet build $flags -o controller
-  test "$(./controller)" = "28832000 frames agree"
-done
+# Takes a controller's name, and how many frames it should compare.
+check_controller() {
+  sed 's|^import seqguard|import plant/seqguard|' "$package/tests/$1.stet" > src/main.stet
+  stet prove
+
+  for flags in "" --no-avx512; do
+    stet build $flags -o controller
+    test "$(./controller)" = "$2 frames agree"
+  done
+}
+
+check_controller controller 28832000
+check_controller supervised_controller 23014400
 
 # Optimizing mustn't drop the test of a batch's room. The call is on line 6.
 cat > src/main.stet <<'END'

@@ -1,0 +1,88 @@
+// The second program that test/controller.sh builds outside this package. It compares a supervised
+// connection's optimized short path with its full state machine.
+import random
+import seqguard { Config, Connection, Decision, Settings }
+
+// It makes every kind of call, so that these claims cover them all.
+fn cycle(
+  edit batched: Connection,
+  edit stepped: Connection,
+  counters: [u64],
+  now: u64,
+  edit decisions: [Decision],
+) -> Bool {
+  require decisions.size == counters.size
+  claim never allocates
+  claim never frees
+  claim never panics
+  claim terminates
+
+  var reference = copy batched
+  batched.classify_batch(counters, now, edit decisions)
+  for at, counter in counters {
+    wanted = reference.classify_in_full(counter, now)
+    if decisions[at] != wanted or stepped.classify(counter, now) != wanted { return false }
+  }
+
+  if counters.is_empty() {
+    reference.poll(now)
+    stepped.poll(now)
+  }
+
+  if batched != reference or stepped != reference { return false }
+  was_ready = batched.is_ready()
+  batched.acknowledge(now) == stepped.acknowledge(now) and (batched.is_live() or not was_ready)
+}
+
+// About `fault_percent` in 100 of these are repeated, behind, after a gap or have a bit flipped.
+fn traffic(
+  config: Config,
+  edit newest: u64,
+  size: Size,
+  fault_percent: Int,
+  edit rng: random.Rng,
+) -> List<u64> {
+  var counters = List<u64>()
+  for _ in 0..size {
+    is_faulty = rng.below(100) < fault_percent
+    jump = if is_faulty { [0, config.largest_counter, 2, 3][rng.below(4)] } else { 1 }
+    newest = (newest +% jump) & config.largest_counter
+    flipped = if is_faulty and rng.below(4) == 0 { u64(1) << rng.below(64) } else { 0 }
+    counters.push(newest ^ flipped)
+  }
+
+  counters
+}
+
+fn main() -> u8 {
+  var rng = random.new(1), frames = 0, acted_on = 0
+  for width in 1..=64 {
+    for fault_percent in [0, 1, 10, 100] {
+      config = Config(width, (u64(1) << (width - 1)) / 3, u64(width % 3))
+      settings = Settings(config, timeout: 10, run: u64(width * 2), budget: u64(width % 5))
+      var batched = Connection(settings), stepped = Connection(settings)
+      var newest = config.largest_counter / 2 * 2, now: u64 = 1000
+      for size in List.filled_by(200, at => at) + [70_000] {
+        // Now and then the clock goes back, or the timeout passes.
+        now = now + u64(rng.below(13)) - 1
+        counters = traffic(config, edit newest, size, fault_percent, edit rng)
+        var decisions =
+          List.filled(size, Decision { verdict: :repeated, should_act: true, missing: 99 })
+        if not cycle(edit batched, edit stepped, counters, now, edit decisions) {
+          Log.line("width {width}, {fault_percent}% faults: a batch of {size} differs")
+          return 1
+        }
+
+        frames += size
+        acted_on += decisions.count(decision => decision.should_act)
+      }
+    }
+  }
+
+  if acted_on < frames / 10 {
+    panic("too few frames were acted on to test a live connection")
+  }
+
+  Console.print("{frames} frames agree")
+  0
+}
