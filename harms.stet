@@ -20,17 +20,13 @@ spec fn History.is_recovery(self, start: Int, acknowledged: Int, count: Int) -> 
 
 // No frame is acted on without a fresh clean run and then an acknowledgement.
 pub proof fn acting_needs_recovery(history: History, at: Int) {
-  spec acknowledged = history.last_accepted(at + 1)
-
   require history.is_acted_on(at)
 
   claim any start in 0..at {
     any call in 0..at { history.is_recovery(start, call, at + 1) }
   }
 
-  state_follows_rules(history, at)
   live_needs_recovery(history, at + 1)
-  prove history.is_recovery(history.run_start(acknowledged), acknowledged, at + 1)
 }
 
 // No call leaves a connection live more than the timeout after its last ok frame, or before it.
@@ -83,7 +79,6 @@ pub proof fn acting_goes_forward(history: History, frames: [Frame], first: Int, 
   require history.has_stream(frames, first, second + 1)
   claim frames[first] < frames[second]
 
-  state_follows_rules(history, first)
   state_follows_rules(history, second)
   live_receiver_follows(history, frames, first, second + 1)
 }

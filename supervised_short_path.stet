@@ -76,11 +76,7 @@ inline fn Connection.classify_window(
     proof supervised_run_is_accepted(self, counters, now, counters.size)
     decisions.fill(@accept_in_order(u64(counters.size), now))
   } else {
-    for at, counter in counters {
-      invariant self == (old self).state_after(counters, now, at)
-
-      decisions[at] = @classify(counter, now)
-    }
+    for at, counter in counters { decisions[at] = @classify(counter, now) }
   }
 }
 
