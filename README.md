@@ -1,6 +1,8 @@
 # seqguard
 A protection counter classifier for a field bus's safety layer. Give it each received frame's wrapping counter, and it says whether the frame is ok, repeated, wrong-sequence or lost, and how many frames are presumed missing before it.
 
+A plain `Receiver` only gives those verdicts. To protect a plant, use a [supervised `Connection`](#supervising-a-connection), which also sees silence, holds safe after a fault, and says which frames to act on.
+
 Add it to a program with `stet add DIR plant/seqguard`, where DIR is this folder.
 
 ```stet
@@ -26,7 +28,6 @@ repeated 0
 ok 1
 lost 4
 ```
-demo/main.stet is a small controller, which `stet build demo/main.stet -o tmp/demo && tmp/demo` builds and runs.
 
 ## The rules
 `width` is 1 to 64 bits, and a *lap* is 2^width frames. `tolerance` is the most frames that one gap may skip, and has to be under half a lap. `Config` fails on anything else. `max_repeats` is how many times a frame may arrive again.
@@ -41,13 +42,76 @@ demo/main.stet is a small controller, which `stet build demo/main.stet -o tmp/de
 | Behind, by less than half a lap | `:wrong_sequence` | 0 | Stays as it was |
 | Too large for the width, even if it's the first | `:wrong_sequence` | 0 | Stays as it was |
 
-Each call updates the `Receiver` in place, and its fields `has_started`, `expected` and `repeats` can be read. `expected` means nothing until it has started. No fault latches, so the controller has to remember one, as the demo does. Make a new `Receiver` when the sender restarts.
+Each call updates the `Receiver` in place, and its fields `has_started`, `expected` and `repeats` can be read. `expected` means nothing until it has started. No fault latches, so the controller has to remember one. Make a new `Receiver` when the sender restarts.
 
 ## What a counter can't tell you
 - **A long outage.** Silence and whole laps don't show at all. An outage that skips half a lap or more may never be called lost: its frames can be wrong-sequence until the counter comes round, and then ok with nothing missing. So treat wrong-sequence as a fault too, keep a watchdog timer that only ok frames reset, and choose a width whose half lap outlasts it.
 - **A very old frame.** One that's half a lap old or more may look new, and be ok. A watchdog won't notice, since the other frames keep coming. So half a lap also has to outlast the longest that the bus can hold a frame back.
 - **A stray counter.** The receiver moves to the first counter that it gets, and to a lost one. If that was corrupt or left over from before a restart, the real frames are refused until they pass it, which can take half a lap. Make a new `Receiver` to recover.
 - **Any loss, at the largest tolerance.** With a tolerance of half a lap less one, no frame is ever called lost. A width of 1 allows no other.
+
+## Supervising a connection
+A `Connection` is *live* or *safe*. Any fault makes it safe, and it only goes live after a clean run of frames and then an acknowledgement. Give each call the time, in ticks of your own clock.
+
+```stet
+import plant/seqguard { Config, Connection, Decision, Settings }
+
+fn main() {
+  config = Config(width: 8, tolerance: 2, max_repeats: 1)
+  var connection = Connection(Settings(config, timeout: 10, run: 3, budget: 4))
+
+  // It begins safe. A batch has one time, and needs exactly one decision for each counter.
+  var decisions = [Decision { verdict: :lost }; 3]
+  connection.classify_batch([10, 11, 12], now: 2, edit decisions)
+  if connection.is_ready() { Console.print("ask the operator") }
+
+  // Acknowledge when the operator says so.
+  if connection.acknowledge(now: 4) is :accepted { Console.print("live") }
+
+  // Go by `should_act` and not the verdict, since a frame can be ok on a safe connection.
+  if connection.classify(13, now: 5).should_act { Console.print("act on it") }
+
+  // Poll in a cycle that brings no frame. End every cycle by looking at the state.
+  connection.poll(now: 16)
+  if connection.cause is some(cause) { Console.print("hold the outputs safe: {cause.name}") }
+}
+```
+That prints:
+```text
+ask the operator
+live
+act on it
+hold the outputs safe: timeout
+```
+demo/main.stet is a small supervised controller, which `stet build demo/main.stet -o tmp/demo && tmp/demo` builds and runs.
+
+Times and the three new settings go up to 2^64 − 1. `Settings` fails with `:zero_timeout` or `:zero_run` if that one is 0. Each frame's `Decision` has its `verdict`, its `missing` count, and `should_act`, which is true only if the frame is ok and the connection is live after it. An empty batch is a poll.
+
+`is_live()`, `is_ready()` and `cause` give the state as of the last call. `cause` is none while it's live, and otherwise the first of these since it was last live. Every call checks the time before anything else, and then carries on.
+
+| Cause | When |
+|-|-|
+| `:start_up` | The connection is new |
+| `:clock` | The time is earlier than the previous call's. Later calls are compared with this new time |
+| `:timeout` | More than `timeout` ticks have passed since the last ok frame, if there has been one |
+| `:lost` or `:wrong_sequence` | A frame gets that verdict |
+| `:budget` | The missing counts of ok frames add up to more than `budget`. That frame is ok, but isn't acted on |
+
+- **A clean run** is complete once `run` frames in a row are ok with nothing missing, and that clears the budget's sum. A repeated frame neither counts nor breaks it. Any gap or fault starts it again, even while safe. After a clock or timeout fault, the same call's frames count towards the new run.
+- **Acknowledging.** A safe connection is *ready* while its clean run is complete and unbroken, and `acknowledge` then makes it live. At any other time it's `:refused` and forgotten, also when the connection is already live.
+- **Finding the sender again.** Verdicts follow the plain receiver's table, except that a frame that's behind becomes the newest, with no repeats counted. It's still wrong-sequence, but an old frame can then be ok again. So there's no need for a new `Connection` after a restart or a stray counter.
+
+### What supervising can't tell you
+- **A replay can't be told from a restart.** Both trip the connection, and both can then make a clean run. If someone acknowledges during a replay, the old frames are acted on, even those that were acted on before. So acknowledge only once the cause is understood, and never on every cycle or for as long as a button is held. Keeping out an attacker takes authenticated frames too.
+- **Time only passes when you call.** Silence isn't seen without a poll, or if your clock stops. A frame counts as arriving at its call's time, however long it waited in a queue.
+- **A frame that's half a lap old or more** may still look new, and be acted on.
+
+### Choosing the settings
+- **`timeout`** has to be longer than `tolerance` + 1 of the sender's periods, plus jitter, or a tolerated gap will trip it. With one of your cycles and the time that the outputs need, it has to fit in the time that the plant can safely run on an old value. Use a clock that never wraps or steps back, since that's a fault.
+- **`width`** should make half a lap outlast both the timeout and the longest that the bus can hold a frame back. Keep `tolerance` far below half a lap.
+- **`run`** is the evidence that you want before a restart. Make it longer than the most old frames that the bus can store and deliver in order, and short enough that a healthy bus often manages it, since only a clean run clears the budget.
+- **`budget`** is how many frames may go missing between clean runs. So a connection that stays live can lose up to `budget` frames in every `budget` + `run` + 1, and a short run with a large budget lets a poor bus through. Below `tolerance`, one tolerated gap can trip it, and at 0 any gap does.
+- **`max_repeats`** should cover the bus's own retries, and the times that you may read one frame again before the next is sent. Repeats don't hold off the timeout.
 
 ## Speed
 `classify` handles a frame that's in order with one comparison. `classify_batch` tests up to 64 frames at once with vector instructions, and runs the state machine only on those that are out of order, or on all of them if many are. So if you have more than eight frames in hand, pass them as a batch. `classify_in_full` and `classify_batch_in_full` are the full state machine, for reference.
@@ -62,10 +126,18 @@ These are nanoseconds a frame for one long stream, on one x86-64 server with AVX
 
 Random faults aren't a batch's worst case. A long run of late frames, as in a replay or after a sender restarts, took 5.1 ns a frame in `classify_batch`, 2.6 in `classify` and 1.1 in the full machine. Allow for that in a cycle's time.
 
+A `Connection` has the same four calls. Its `classify_batch` accepts up to 64 frames at once if they're all in order, and otherwise takes those one by one. These times are from a busy server, on which a plain receiver took about twice those above.
+
+| Supervised, with faults at random | `classify_batch` | `classify` | The full machine |
+|-|-|-|-|
+| None | 0.6 | 5.6 | 7.8 |
+| 1 in 100 | 3.8 | 6.3 | 8.5 |
+| Half | 22 | 21 | 16 |
+
 To measure yours, run `stet build bench/main.stet -o tmp/bench && tmp/bench`. bench/controller.stet is built the same way, and times a controller that serves 1,024 connections with single frames and short batches. There a frame took 2.2 to 3.5 ns, as the server's load varied. About half of that was the controller's own loop and its reading of the outcomes.
 
 ## What's proved
-These hold for every width and setting, whatever counters arrive.
+These hold for a plain receiver at every width and setting, whatever counters arrive.
 - `classify` and `classify_batch` give exactly the verdicts, missing counts and final state that the full state machine gives frame by frame, however a stream is cut into single frames and batches.
 - Once the first frame has come, `classify` skips the state machine for a frame that's in order, and `classify_batch` for a batch that's all in order.
 - A verdict is lost exactly when its missing count is past the tolerance.
@@ -81,10 +153,19 @@ These are about the frames that the sender really sent, across any wrap, at 64 b
 
 **Where the stream's proofs stop.** They start from a new `Receiver`, and assume that each frame is less than half a lap behind the newest one so far, or at most half a lap ahead of it. The receiver can't check that. Once a frame is further out, an old frame may be ok again, and the missing counts may be wrong. They also take each counter to be the one that was sent, so a corrupted one is for your checksum to catch.
 
+These hold for a supervised connection, with any settings and any calls at any times (histories.stet and harms.stet).
+- From start-up or any fault, no frame is acted on until there has been a fresh clean run and then an acknowledgement.
+- No call leaves a connection live more than the timeout after its last ok frame.
+- While it stays live, the frames acted on only go forward, so none is acted on twice. This assumes the same half-lap limit and true counters, but only from the first of the two frames that are compared to the second.
+- Its cause, whether it's ready, each acknowledgement's answer, and each frame's verdict, missing count and `should_act` are exactly what the rules above say. So it does go live, and never trips without a fault.
+- `classify` and `classify_batch` give exactly the answers and final state that the full state machine gives frame by frame, and an empty batch is a poll. Once the first frame has come, they skip that machine for a frame in order, or a batch that's all in order.
+- Every call ends, and can't panic if a batch has as many decisions as counters.
+- `Settings` refuses just a timeout or a run of 0, says which, and keeps the rest as given.
+
 ## What's checked or only tested
-- That a batch has as many outcomes as counters is checked on every call, and a mismatch panics. Tests show that it does, in an optimized program too.
-- The compiler checks that classifying never allocates or frees, in this package's build and in one program that imports it. To have it check yours, put `claim never allocates` and `claim never frees` on the function that calls the package. It doesn't check a JavaScript build.
-- The wording of `Config`'s errors, and the demo, are only tested.
+- That a batch has as many outcomes or decisions as counters is checked on every call, and a mismatch panics. Tests show that it does, and for a plain receiver in an optimized program too.
+- The compiler checks that classifying, polling and acknowledging never allocate or free, in this package's build and in programs that import it. To have it check yours, put `claim never allocates` and `claim never frees` on the function that calls the package. It doesn't check a JavaScript build.
+- The wording of the errors, and the demo, are only tested. The advice on settings is neither proved nor tested.
 - The times above, and so what the vector instructions gain, are only measured by hand.
 
-The tests also compare streams with a separate model of the rules, at tolerances and repeat limits of all sizes, and clean and noisy batches with the full state machine. `stet test --scripts` adds the package to new programs. One is the example above, whose output is compared with this page. Another compares optimized builds, with and without AVX-512, with the full state machine on 28 million frames.
+The tests also compare streams and supervised calls with separate models of the rules, at settings of all sizes, and clean and noisy batches with the full state machine. `stet test --scripts` adds the package to new programs. Two are the examples above, whose output is compared with this page. Others compare optimized builds, with and without AVX-512, with the full state machine on 28 million plain frames and 23 million supervised ones.
