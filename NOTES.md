@@ -1,7 +1,7 @@
 # Notes
 
 ## Open questions
-- **Should a supervised connection report frames as missing that did arrive?** Here it can, after a frame that's behind, since the ticket makes that one the newest. At a tolerance of 2, the 13 in 10, 11, 12, 9, 13 is lost with 3 missing. The ticket only spells out that an old frame can then be ok again (rule 7), and it's taken to set aside rules 5 and 6 in the same way. The connection is safe by then, so nothing is acted on.
+- **Should a live connection trip if its timeout is shortened to less than the silence so far?** Here it does. The ticket says that a live connection stays live, but also that the new timeout is in force at once and counted from the last ok frame. After an ok frame at 2, a change to 3 at time 6 would then leave it live past its timeout, which rule 9 forbids. So that change is accepted, and the connection is safe with the cause timeout, as after any other. Refusing the change would keep rule 9 too, and wouldn't stop the plant, but would leave it running on a slacker timeout than was asked for.
 
 ## Rules that must always hold
 These hold for a plain receiver and for a supervised connection.
@@ -9,7 +9,7 @@ These hold for a plain receiver and for a supervised connection.
 1. The missing-frame count never goes past the tolerance without a lost verdict.
 2. A stuck sender gets no more repeats than are tolerated.
 3. The short path gives exactly the answers and final state that the full state machine gives frame by frame, and skips that machine while frames come in order. So a batch is the same as its frames one by one.
-4. Classifying a frame and supervising a connection never touch the heap, and never crash or hang the controller.
+4. Classifying a frame, supervising a connection and changing its timeout never touch the heap, and never crash or hang the controller.
 
 The next three hold while every frame so far has been less than half a lap behind the newest one, or at most half a lap ahead of it. On a supervised connection they hold until a frame is behind, as that one becomes the newest.
 
@@ -20,8 +20,9 @@ The next three hold while every frame so far has been less than half a lap behin
 The rest are for a supervised connection.
 
 8. From start-up or any fault, no frame is acted on until there has been a fresh clean run and then an acknowledgement.
-9. No call leaves a connection live more than the timeout after its last ok frame.
+9. No call leaves a connection live more than the timeout after its last ok frame. That's the timeout in force when the call ends.
 10. While a connection stays live, the frames acted on only go forward, and none is acted on twice, within the same half-lap limit.
+11. Changing the timeout never makes a safe connection live, and never alters any frame's verdict or missing count.
 
 ## Other rules
 The owner has settled these readings of SPEC.md for the plain receiver.
@@ -34,6 +35,8 @@ The owner has settled these readings of SPEC.md for the plain receiver.
 - Any first counter that fits the width is ok, with nothing missing.
 
 These are for a supervised connection.
+- After a frame that's behind, it may report frames as missing that did arrive. The owner has settled this.
 - Only a frame with something missing can be a budget fault. So a sum that's already over the budget doesn't stop the clean run that clears it.
 - The frame after a gap isn't part of the new clean run, and nor is a lost or wrong-sequence one.
 - If the timeout and the run are both 0, the refusal names the timeout.
+- A safe connection keeps its clean run and readiness through a change, even to a timeout that has already passed, since rule 9 is only about live ones. Its next call finds the timeout, so an acknowledgement is refused.
