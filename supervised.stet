@@ -58,6 +58,7 @@ pub type Cause =
 pub data Decision { verdict: Verdict, should_act: Bool = false, missing: u64 = 0 }
 
 pub type Acknowledgement = accepted | refused
+pub type TimeoutChange = accepted | refused
 
 // The state of one supervised connection, as of its last call. Like a Receiver, it's a plain value.
 pub type Connection {
@@ -117,6 +118,22 @@ pub fn Connection.acknowledge(edit self, now: u64) -> Acknowledgement {
   @poll(now)
   if not @is_ready() { return :refused }
   @cause = none
+  :accepted
+}
+
+// Checks the time against the old timeout, and then puts the new one in force, unless it's 0. It's
+// counted from the last ok frame, so a live connection trips if it has already passed.
+pub fn Connection.change_timeout(edit self, timeout: u64, now: u64) -> TimeoutChange {
+  claim never allocates
+  claim never frees
+  claim terminates
+
+  @poll(now)
+  if timeout == 0 { return :refused }
+  @settings.timeout = timeout
+
+  // No call may leave a connection live past its timeout. A safe one keeps its clean run.
+  if @is_live() { @poll(now) }
   :accepted
 }
 
