@@ -9,6 +9,7 @@ fn cycle(
   edit stepped: Connection,
   counters: [u64],
   now: u64,
+  next_timeout: u64,
   edit decisions: [Decision],
 ) -> Bool {
   require decisions.size == counters.size
@@ -31,7 +32,12 @@ fn cycle(
 
   if batched != reference or stepped != reference { return false }
   was_ready = batched.is_ready()
-  batched.acknowledge(now) == stepped.acknowledge(now) and (batched.is_live() or not was_ready)
+  if batched.acknowledge(now) != stepped.acknowledge(now) { return false }
+  if was_ready and not batched.is_live() { return false }
+
+  batched.change_timeout(next_timeout, now) == stepped.change_timeout(next_timeout, now)
+    and batched.settings.timeout
+      == if next_timeout == 0 { reference.settings.timeout } else { next_timeout }
 }
 
 // About `fault_percent` in 100 of these are repeated, behind, after a gap or have a bit flipped.
@@ -68,7 +74,8 @@ fn main() -> u8 {
         counters = traffic(config, edit newest, size, fault_percent, edit rng)
         var decisions =
           List.filled(size, Decision { verdict: :repeated, should_act: true, missing: 99 })
-        if not cycle(edit batched, edit stepped, counters, now, edit decisions) {
+        next_timeout = [u64(10), 0, 8, 12][size % 4]
+        if not cycle(edit batched, edit stepped, counters, now, next_timeout, edit decisions) {
           Log.line("width {width}, {fault_percent}% faults: a batch of {size} differs")
           return 1
         }

@@ -8,6 +8,7 @@ const most = i128(u64.max_value())
 
 type Supervisor {
   plain: Model,
+  first_timeout: i128,
   timeout: i128,
   run: i128,
   budget: i128,
@@ -36,6 +37,13 @@ fn Supervisor.acknowledge(edit self, now: i128) -> Bool {
   was_ready = @is_ready()
   if was_ready { @causes.clear() }
   was_ready
+}
+
+fn Supervisor.change_timeout(edit self, timeout: i128, now: i128) -> Bool {
+  @poll(now)
+  if timeout > 0 { @timeout = timeout }
+  if @causes.is_empty() and @ok_time is some(time) and now - time > @timeout { @fault(:timeout) }
+  timeout > 0
 }
 
 fn Supervisor.classify(edit self, counter: i128, now: i128) -> Decision {
@@ -87,10 +95,16 @@ fn Supervisor.any_time(self, fault_percent: Int) -> u64 {
   u64(min(max(now, 0), most))
 }
 
+// A new timeout, which is near the silence so far, the old timeout, the first one or a limit.
+fn Supervisor.any_timeout(self, now: i128) -> u64 {
+  edges = [now - (@ok_time else 0), @timeout, @first_timeout, @first_timeout, 0, most]
+  u64(min(max(sim.one_of(edges) + Sim.below(3) - 1, 0), most))
+}
+
 // Makes one call of any kind on both. Frames take the short path or the full state machine.
 fn check_call(edit connection: Connection, edit model: Supervisor, fault_percent: Int) {
   (now, is_in_full) = (model.any_time(fault_percent), Sim.below(4) == 0)
-  match Sim.below(8) {
+  match Sim.below(9) {
     0 => {
       connection.poll(now)
       model.poll(now)
@@ -114,6 +128,11 @@ fn check_call(edit connection: Connection, edit model: Supervisor, fault_percent
 
       expect decisions == wanted
     }
+    4 => {
+      timeout = model.any_timeout(now)
+      expect (connection.change_timeout(timeout, now) is :accepted)
+        == model.change_timeout(timeout, now)
+    }
     else => {
       counter = model.any_counter(fault_percent)
       decision = if is_in_full {
@@ -128,6 +147,7 @@ fn check_call(edit connection: Connection, edit model: Supervisor, fault_percent
 
   expect connection.cause == model.causes.first() and connection.is_ready() == model.is_ready()
   expect connection.is_live() == model.causes.is_empty()
+  expect connection.settings.timeout == model.timeout
 }
 
 test "any mix of calls gets the model's answers and states" (
@@ -138,9 +158,11 @@ test "any mix of calls gets the model's answers and states" (
   run: Setting,
   budget: Setting,
 ) {
+  first_timeout = timeout.below(most) + 1
   var model = Supervisor {
     plain: Model(width, tolerance, max_repeats),
-    timeout: timeout.below(most) + 1,
+    first_timeout,
+    timeout: first_timeout,
     run: run.below(most) + 1,
     budget: budget.below(most + 1),
   }
