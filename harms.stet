@@ -36,11 +36,17 @@ pub proof fn silence_is_never_live(history: History, count: Int) {
   require 0 <= count <= history.events.size
   decreases count
 
-  claim if history.after(count).is_live() or history.clean_frames(count) > 0 {
+  claim if history.after(count).is_live() {
+    last_ok >= 0
+      and 0 <= history.events[count - 1].now - history.events[last_ok].now <= history.timeout(count)
+  }
+
+  // Nor does a clean run outlast the timeout that a call began with.
+  claim if history.clean_frames(count) > 0 {
     last_ok >= 0
       and 0
         <= history.events[count - 1].now - history.events[last_ok].now
-        <= history.settings.timeout
+        <= history.timeout(count - 1)
   }
 
   if count > 0 {
@@ -166,4 +172,11 @@ proof fn live_receiver_follows(history: History, frames: [Frame], first: Int, to
 
   connection_follows(history, to - 1)
   if to > first + 1 { live_receiver_follows(history, frames, first, to - 1) }
+
+  // Without this step, the proof takes a long search.
+  prove is_at(history.after(to).receiver, history.newest_since(frames, first, to)) by {
+    cases to == first + 1
+    cases history.events[to - 1].request
+    cases history.is_ok(to - 1)
+  }
 }

@@ -4,8 +4,10 @@
 
 part of proved
 
-pub type Request = frame(u64) | poll | acknowledge
+pub type Request = frame(u64) | poll | acknowledge | change_timeout(u64)
 pub data Event { request: Request, now: u64 }
+
+// `settings` are the ones that the connection was made with.
 pub data History { settings: Settings, events: List<Event> }
 
 // The real connection, once it has had the first `count` calls.
@@ -20,6 +22,7 @@ spec fn History.after(self, count: Int) -> Connection {
     :frame(counter) => _ = connection.classify(counter, now)
     :poll => connection.poll(now)
     :acknowledge => _ = connection.acknowledge(now)
+    :change_timeout(timeout) => _ = connection.change_timeout(timeout, now)
   }
 
   connection
@@ -68,12 +71,27 @@ spec fn History.last_ok(self, count: Int) -> Int {
   if count == 0 or @is_ok(count - 1) { count - 1 } else { @last_ok(count - 1) }
 }
 
+// The timeout that's in force once there have been `count` calls.
+spec fn History.timeout(self, count: Int) -> u64 {
+  require 0 <= count <= @events.size
+  decreases count
+  claim result > 0
+
+  if count == 0 { return @settings.timeout }
+  if @events[count - 1].request is :change_timeout(timeout) and timeout > 0 { return timeout }
+  @timeout(count - 1)
+}
+
+// Every call is held to the timeout that it found, and on a live connection to the one it leaves.
 spec fn History.time_fault(self, at: Int) -> Cause? {
   require 0 <= at < @events.size
 
   now = @events[at].now
   if at > 0 and now < @events[at - 1].now { return :clock }
-  if @last_ok(at) >= 0 and now - @events[@last_ok(at)].now > @settings.timeout { return :timeout }
+  if @last_ok(at) < 0 { return none }
+  silence = now - @events[@last_ok(at)].now
+  if silence > @timeout(at) { return :timeout }
+  if @after(at).is_live() and silence > @timeout(at + 1) { return :timeout }
   none
 }
 
@@ -125,7 +143,10 @@ proof fn connection_follows(history: History, count: Int) {
   require 0 <= count <= history.events.size
   decreases count
 
-  claim connection.settings == history.settings
+  claim connection.settings.timeout == history.timeout(count)
+  claim connection.settings.run == history.settings.run
+    and connection.settings.budget == history.settings.budget
+    and connection.settings.config == history.settings.config
     and connection.receiver.config == history.settings.config
   claim connection.last_call_time == if count == 0 { 0 } else { history.events[count - 1].now }
   claim connection.last_ok_time

@@ -124,6 +124,10 @@ pub fn Connection.acknowledge(edit self, now: u64) -> Acknowledgement {
 // Checks the time against the old timeout, and then puts the new one in force, unless it's 0. It's
 // counted from the last ok frame, so a live connection trips if it has already passed.
 pub fn Connection.change_timeout(edit self, timeout: u64, now: u64) -> TimeoutChange {
+  claim (result is :refused) == (timeout == 0)
+  claim @settings
+    == if timeout == 0 { old @settings } else { Settings { ..old @settings, timeout } }
+  claim if @is_live() { (old self).is_live() }
   claim never allocates
   claim never frees
   claim terminates
