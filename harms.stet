@@ -110,6 +110,40 @@ pub proof fn live_stream_is_covered(history: History) {
   claim history.has_stream([14, 0, 15, 15, 0, 17], 2, 6)
 }
 
+// A connection that has had the first `count` calls, apart from those that change the timeout.
+spec fn History.after_no_changes(self, count: Int) -> Connection {
+  require 0 <= count <= @events.size
+  decreases count
+
+  if count == 0 { return Connection(@settings) }
+  var connection = @after_no_changes(count - 1)
+  Event { request, now } = @events[count - 1]
+  match request {
+    :frame(counter) => _ = connection.classify(counter, now)
+    :poll => connection.poll(now)
+    :acknowledge => _ = connection.acknowledge(now)
+    :change_timeout(_) => {}
+  }
+
+  connection
+}
+
+spec fn outcome_of(before: Connection, counter: u64, now: u64) -> Outcome {
+  var connection = before
+  decision = connection.classify(counter, now)
+  Outcome { verdict: decision.verdict, missing: decision.missing }
+}
+
+// Any frame gets the verdict and missing count that it would if the timeout had never been changed.
+pub proof fn changes_alter_no_outcome(history: History, count: Int, counter: u64, now: u64) {
+  require 0 <= count <= history.events.size
+
+  claim outcome_of(history.after(count), counter, now)
+    == outcome_of(history.after_no_changes(count), counter, now)
+
+  changes_leave_receiver(history, count)
+}
+
 // The rest is what those proofs rest on.
 
 // Where the clean run that's under way after `count` calls began.
@@ -179,4 +213,13 @@ proof fn live_receiver_follows(history: History, frames: [Frame], first: Int, to
     cases history.events[to - 1].request
     cases history.is_ok(to - 1)
   }
+}
+
+proof fn changes_leave_receiver(history: History, count: Int) {
+  require 0 <= count <= history.events.size
+  decreases count
+
+  claim history.after(count).receiver == history.after_no_changes(count).receiver
+
+  if count > 0 { changes_leave_receiver(history, count - 1) }
 }
