@@ -99,7 +99,44 @@ Times and the three new settings go up to 2^64 − 1. `Settings` fails with `:ze
 
 - **A clean run** is complete once `run` frames in a row are ok with nothing missing, and that clears the budget's sum. A repeated frame neither counts nor breaks it. Any gap or fault starts it again, even while safe. After a clock or timeout fault, the same call's frames count towards the new run.
 - **Acknowledging.** A safe connection is *ready* while its clean run is complete and unbroken, and `acknowledge` then makes it live. At any other time it's `:refused` and forgotten, also when the connection is already live.
-- **Finding the sender again.** Verdicts follow the plain receiver's table, except that a frame that's behind becomes the newest, with no repeats counted. It's still wrong-sequence, but an old frame can then be ok again. So there's no need for a new `Connection` after a restart or a stray counter.
+- **Finding the sender again.** Verdicts follow the plain receiver's table, except that a frame that's behind becomes the newest, with no repeats counted. It's still wrong-sequence, but an old frame can then be ok again. So there's no need for a new `Connection` after a restart or a stray counter. Later gaps are counted from that frame, so **frames that did arrive may be reported as missing**. At a tolerance of 2, the 13 in 10, 11, 12, 9, 13 is lost with 3 missing. The connection is safe by then.
+
+### Changing the timeout
+`change_timeout` gives a running connection another timeout, as for a sender that slows down while its machine is idle. The other settings stay fixed.
+
+```stet
+import plant/seqguard { Config, Connection, Settings }
+
+fn main() {
+  config = Config(width: 8, tolerance: 2, max_repeats: 1)
+  var connection = Connection(Settings(config, timeout: 10, run: 1, budget: 4))
+  _ = connection.classify(10, now: 0)
+  _ = connection.acknowledge(now: 0)
+
+  // Lengthen it before the sender slows down.
+  if connection.change_timeout(100, now: 5) is :accepted { Console.print("idle") }
+  if connection.classify(11, now: 80).should_act { Console.print("act on it") }
+
+  // Shorten it just after an ok frame, once the sender has sped up again.
+  if connection.classify(12, now: 85).should_act { Console.print("act on it") }
+  if connection.change_timeout(10, now: 85) is :accepted { Console.print("production") }
+
+  // A change can be accepted and still leave the connection safe, so look at the state.
+  if connection.is_live() { Console.print("live, with a timeout of {connection.settings.timeout}") }
+}
+```
+That prints:
+```text
+idle
+act on it
+act on it
+production
+live, with a timeout of 10
+```
+- **It checks the time first,** against the old timeout, so a longer one that comes too late doesn't save the connection.
+- **A timeout of 0 is `:refused`,** and the old one stays. Any other, up to 2^64 − 1, is `:accepted`, live or safe. It's in force at once, shows in `settings.timeout`, and is counted from the last ok frame and not from the change.
+- **The change isn't itself a fault.** A live connection stays live, with the exception below, and a safe one keeps its cause. The clean run, readiness, the budget's sum, the newest frame and its repeats all carry over.
+- **A new timeout that has already passed trips a live connection** in that call, with the cause `:timeout`, since no call may leave one live past its timeout. After an ok frame at 2, a change to 3 leaves it live at time 5, and safe at time 6. A connection that's already safe keeps its clean run until its next call finds the timeout, so it can read as ready and still refuse an acknowledgement.
 
 ### What supervising can't tell you
 - **A replay can't be told from a restart.** Both trip the connection, and both can then make a clean run. If someone acknowledges during a replay, the old frames are acted on, even those that were acted on before. So acknowledge only once the cause is understood, and never on every cycle or for as long as a button is held. Keeping out an attacker takes authenticated frames too.
@@ -108,7 +145,7 @@ Times and the three new settings go up to 2^64 − 1. `Settings` fails with `:ze
 
 ### Choosing the settings
 - **`timeout`** has to be longer than `tolerance` + 1 of the sender's periods, plus jitter, or a tolerated gap will trip it. With one of your cycles and the time that the outputs need, it has to fit in the time that the plant can safely run on an old value. Use a clock that never wraps or steps back, since that's a fault.
-- **`width`** should make half a lap outlast both the timeout and the longest that the bus can hold a frame back. Keep `tolerance` far below half a lap.
+- **`width`** should make half a lap outlast both the longest timeout that you'll set and the longest that the bus can hold a frame back. Keep `tolerance` far below half a lap.
 - **`run`** is the evidence that you want before a restart. Make it longer than the most old frames that the bus can store and deliver in order, and short enough that a healthy bus often manages it, since only a clean run clears the budget.
 - **`budget`** is how many frames may go missing between clean runs. So a connection that stays live can lose up to `budget` frames in every `budget` + `run` + 1, and a short run with a large budget lets a poor bus through. Below `tolerance`, one tolerated gap can trip it, and at 0 any gap does.
 - **`max_repeats`** should cover the bus's own retries, and the times that you may read one frame again before the next is sent. Repeats don't hold off the timeout.
@@ -155,7 +192,8 @@ These are about the frames that the sender really sent, across any wrap, at 64 b
 
 These hold for a supervised connection, with any settings and any calls at any times (histories.stet and harms.stet).
 - From start-up or any fault, no frame is acted on until there has been a fresh clean run and then an acknowledgement.
-- No call leaves a connection live more than the timeout after its last ok frame.
+- No call leaves a connection live more than the timeout after its last ok frame. After a change, that's the new timeout.
+- Changing the timeout never makes a safe connection live, and every frame gets the verdict and missing count that it would have had with no changes. Just a timeout of 0 is refused, any other is kept as given, and no other setting changes.
 - While it stays live, the frames acted on only go forward, so none is acted on twice. This assumes the same half-lap limit and true counters, but only from the first of the two frames that are compared to the second.
 - Its cause, whether it's ready, each acknowledgement's answer, and each frame's verdict, missing count and `should_act` are exactly what the rules above say. So it does go live, and never trips without a fault.
 - `classify` and `classify_batch` give exactly the answers and final state that the full state machine gives frame by frame, and an empty batch is a poll. Once the first frame has come, they skip that machine for a frame in order, or a batch that's all in order.
@@ -164,8 +202,8 @@ These hold for a supervised connection, with any settings and any calls at any t
 
 ## What's checked or only tested
 - That a batch has as many outcomes or decisions as counters is checked on every call, and a mismatch panics. Tests show that it does, and for a plain receiver in an optimized program too.
-- The compiler checks that classifying, polling and acknowledging never allocate or free, in this package's build and in programs that import it. To have it check yours, put `claim never allocates` and `claim never frees` on the function that calls the package. It doesn't check a JavaScript build.
+- The compiler checks that classifying, polling, acknowledging and changing the timeout never allocate or free, in this package's build and in programs that import it. To have it check yours, put `claim never allocates` and `claim never frees` on the function that calls the package. It doesn't check a JavaScript build.
 - The wording of the errors, and the demo, are only tested. The advice on settings is neither proved nor tested.
 - The times above, and so what the vector instructions gain, are only measured by hand.
 
-The tests also compare streams and supervised calls with separate models of the rules, at settings of all sizes, and clean and noisy batches with the full state machine. `stet test --scripts` adds the package to new programs. Two are the examples above, whose output is compared with this page. Others compare optimized builds, with and without AVX-512, with the full state machine on 28 million plain frames and 23 million supervised ones.
+The tests also compare streams and supervised calls with separate models of the rules, at settings of all sizes, and clean and noisy batches with the full state machine. `stet test --scripts` adds the package to new programs. Three are the examples above, whose output is compared with this page. Others compare optimized builds, with and without AVX-512, with the full state machine on 28 million plain frames and 23 million supervised ones.
