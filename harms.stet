@@ -209,9 +209,7 @@ proof fn live_receiver_follows(history: History, frames: [Frame], first: Int, to
 
   // Without this step, the proof takes a long search.
   prove is_at(history.after(to).receiver, history.newest_since(frames, first, to)) by {
-    cases to == first + 1
     cases history.events[to - 1].request
-    cases history.is_ok(to - 1)
   }
 }
 
