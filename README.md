@@ -183,26 +183,30 @@ These hold for a plain receiver at every width and setting, whatever counters ar
 - Classifying a frame or a batch always ends, and can't panic if the batch has as many outcomes as counters. So a program that says `must not panic` can use the package.
 - `Config` accepts exactly the settings described above, and keeps them as given. Its error names the bad width, or else the largest tolerance that it would accept.
 
-These are about the frames that the sender really sent, across any wrap, at 64 bits too (proved.stet and streams.stet). They hold for a whole stream, with gaps, repeats and late frames mixed in any way.
+These also hold for a plain receiver, from when it's new, and are about the frames that the sender really sent (proved.stet and streams.stet). Gaps, repeats and late frames may be mixed in any way, across any wrap, within the half-lap limit below.
 - Each frame gets the table's verdict and missing count. So a frame in order is ok, a gap is counted exactly, and a repeated or late frame is never ok.
 - No frame is ok twice, and an ok frame is newer than every frame that arrived before it.
 - The missing counts add up to the frames that were skipped: those between the first and the newest that never came, or only came after a newer one.
 
-**Where the stream's proofs stop.** They start from a new `Receiver`, and assume that each frame is less than half a lap behind the newest one so far, or at most half a lap ahead of it. The receiver can't check that. Once a frame is further out, an old frame may be ok again, and the missing counts may be wrong. They also take each counter to be the one that was sent, so a corrupted one is for your checksum to catch.
-
 These hold for a supervised connection, with any settings and any calls at any times (histories.stet and harms.stet).
 - From start-up or any fault, no frame is acted on until there has been a fresh clean run and then an acknowledgement.
 - No call leaves a connection live more than the timeout after its last ok frame. After a change, that's the new timeout.
-- Changing the timeout never makes a safe connection live, and every frame gets the verdict and missing count that it would have had with no changes. Just a timeout of 0 is refused, any other is kept as given, and no other setting changes.
-- While it stays live, the frames acted on only go forward, so none is acted on twice. This assumes the same half-lap limit and true counters, but only from the first of the two frames that are compared to the second.
-- Its cause, whether it's ready, each acknowledgement's answer, and each frame's verdict, missing count and `should_act` are exactly what the rules above say. So it does go live, and never trips without a fault.
+- Changing the timeout never makes a safe connection live, and never alters any frame's verdict or missing count.
+- A change is refused only if the new timeout is 0. Any other is kept as given, and no other setting changes.
+- While it stays live, the frames acted on only go forward, so none is acted on twice. This needs the half-lap limit below, but only while it's live.
+- Its cause, whether it's ready, each acknowledgement's answer, and each frame's verdict, missing count and `should_act` are exactly what the rules above say. So it does go live, and never trips without a fault. Shortening the timeout to one that has already passed counts as a fault on a live connection.
 - `classify` and `classify_batch` give exactly the answers and final state that the full state machine gives frame by frame, and an empty batch is a poll. Once the first frame has come, they skip that machine for a frame in order, or a batch that's all in order.
 - Every call ends, and can't panic if a batch has as many decisions as counters.
 - `Settings` refuses just a timeout or a run of 0, says which, and keeps the rest as given.
 
+**Where the proofs stop.**
+- **The half-lap limit.** The rules about real frames assume that each is less than half a lap behind the newest one so far, or at most half a lap ahead of it. The package can't check that. Once a frame is further out, an old frame may be ok again or be acted on, and the missing counts may be wrong.
+- **Counters and times are taken as given.** A corrupted counter is for your checksum to catch, and the timeout is only as good as your clock and your polling.
+- **A supervised connection follows a frame that's behind,** so the plain receiver's rules about real frames don't carry over to it. After such a frame, old ones can be ok again and make the clean run. Once that's acknowledged, a frame can be acted on for the second time.
+
 ## What's checked or only tested
 - That a batch has as many outcomes or decisions as counters is checked on every call, and a mismatch panics. Tests show that it does, and for a plain receiver in an optimized program too.
-- The compiler checks that classifying, polling, acknowledging and changing the timeout never allocate or free, in this package's build and in programs that import it. To have it check yours, put `claim never allocates` and `claim never frees` on the function that calls the package. It doesn't check a JavaScript build.
+- The compiler checks that classifying, polling, acknowledging and changing the timeout never allocate or free, in this package's build and in two test programs that import it. It checks your program only if you put `claim never allocates` and `claim never frees` on the function that calls the package. It doesn't check a JavaScript build.
 - The wording of the errors, and the demo, are only tested. The advice on settings is neither proved nor tested.
 - The times above, and so what the vector instructions gain, are only measured by hand.
 
