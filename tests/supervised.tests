@@ -299,3 +299,36 @@ test "a safe connection stays ready if its new timeout has already passed, until
   expect play(edit connection, "10@0 11@1 12@2 timeout=3@6") == "ok ok ok accepted: start_up, ready"
   expect play(edit connection, script) == answer
 }
+
+// A connection that has been live since time 2, and whose newest frame has this counter.
+fn live_after(newest: Int) -> Connection {
+  var connection = new_connection()
+  run = [2, 1, 0].map(back => "{(newest - back).floor_mod(256)}").join(",")
+  expect play(edit connection, "{run}@2 ack@2") == "ok ok ok accepted: live"
+  connection
+}
+
+test "a restart whose counter fits is acted on, unless it comes after the timeout" {
+  (frame, answer) = each(("0@3", "acted+1: live"), ("0@13", "ok+1: timeout"))
+  var connection = live_after(254)
+  expect play(edit connection, frame) == answer
+}
+
+test "a restart from 0 goes unseen after just four counters, and never after a long silence" {
+  for newest in 0..256 {
+    var prompt = live_after(newest), silent = live_after(newest)
+    _ = play(edit prompt, "0,1,2,3@12")
+    expect prompt.is_live() == (newest is 253 | 254 | 255 | 0)
+    expect not play(edit silent, "0,1,2,3@13").contains("acted") and silent.cause == :timeout
+  }
+}
+
+test "a restart that would fit is seen if the budget or the repeats are used up" {
+  (newest, script, answer) = each(
+    (248, "251@3 254@3 0@3", "acted+2 acted+2 ok+1: budget"),
+    (0, "0@3 0@3", "repeated wrong_sequence: wrong_sequence"),
+  )
+
+  var connection = live_after(newest)
+  expect play(edit connection, script) == answer
+}
