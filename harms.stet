@@ -55,6 +55,48 @@ pub proof fn silence_is_never_live(history: History, count: Int) {
   }
 }
 
+// Exactly which frames a live connection lets by, whoever sent them and whenever. A restart or a
+// replay goes unseen for as long as its frames are among these.
+pub proof fn only_fitting_frames_go_unseen(history: History, at: Int, counter: u64) {
+  spec config = history.settings.config
+  spec receiver = history.after(at).receiver
+  spec skipped = (counter + lap(receiver) - receiver.expected) % lap(receiver)
+  spec now = history.events[at].now
+
+  require 0 < at < history.events.size and history.events[at].request == :frame(counter)
+  require history.after(at).is_live()
+
+  claim history.last_ok(at) >= 0
+  claim history.after(at + 1).is_live()
+    == (history.events[at - 1].now <= now
+      and now - history.events[history.last_ok(at)].now <= history.timeout(at)
+      and counter < lap(receiver)
+      and if skipped == lap(receiver) - 1 {
+        receiver.repeats < config.max_repeats
+      } else {
+        skipped <= config.tolerance and history.missing_sum(at) + skipped <= history.settings.budget
+      })
+
+  silence_is_never_live(history, at)
+  connection_follows(history, at)
+  live_is_under_way(history, at)
+}
+
+// The remedy for a restart. If a call comes after a silence longer than the timeout, then whatever
+// the counters are, no frame is acted on without a clean run and an acknowledgement from there on.
+pub proof fn long_silence_needs_recovery(history: History, first: Int, at: Int) {
+  require 0 <= first <= at and history.is_acted_on(at) and history.last_ok(first) >= 0
+  require history.events[first].now - history.events[history.last_ok(first)].now
+    > history.timeout(first)
+
+  claim any start in first..at {
+    any call in first..at { history.is_recovery(start, call, at + 1) }
+  }
+
+  acting_needs_recovery(history, at)
+  prove history.fault(first) is not none
+}
+
 // The highest of the sender's numbers among the frames in `first..to`. `frames` has a number for
 // each call, which means nothing unless that call is a frame.
 spec fn History.newest_since(self, frames: [Frame], first: Int, to: Int) -> Int {
@@ -191,6 +233,21 @@ proof fn live_needs_recovery(history: History, count: Int) {
     live_needs_recovery(history, count - 1)
     state_follows_rules(history, count - 1)
     run_is_clean(history, count - 1)
+  }
+}
+
+proof fn live_is_under_way(history: History, count: Int) {
+  spec connection = history.after(count)
+
+  require 0 <= count <= history.events.size
+  decreases count
+
+  claim if history.last_ok(count) >= 0 { connection.receiver.has_started }
+  claim if connection.is_live() { history.missing_sum(count) <= history.settings.budget }
+
+  if count > 0 {
+    live_is_under_way(history, count - 1)
+    state_follows_rules(history, count - 1)
   }
 }
 
