@@ -139,9 +139,20 @@ live, with a timeout of 10
 - **A new timeout that has already passed trips a live connection** in that call, with the cause `:timeout`, since no call may leave one live past its timeout. After an ok frame at 2, a change to 3 leaves it live at time 5, and safe at time 6. A connection that's already safe keeps its clean run until its next call finds the timeout, so it can read as ready and still refuse an acknowledgement.
 
 ### What supervising can't tell you
-- **A replay can't be told from a restart.** Both trip the connection, and both can then make a clean run. If someone acknowledges during a replay, the old frames are acted on, even those that were acted on before. So acknowledge only once the cause is understood, and never on every cycle or for as long as a button is held. Keeping out an attacker takes authenticated frames too.
+- **A restart or a replay can go unseen,** as the next section describes.
+- **A replay can't be told from a restart.** If either trips the connection, it can then make a clean run. If someone acknowledges during a replay, the old frames are acted on, even those that were acted on before. So acknowledge only once the cause is understood, and never on every cycle or for as long as a button is held. Keeping out an attacker takes authenticated frames too.
 - **Time only passes when you call.** Silence isn't seen without a poll, or if your clock stops. A frame counts as arriving at its call's time, however long it waited in a queue.
 - **A frame that's half a lap old or more** may still look new, and be acted on.
+
+### Restarts and replays that go unseen
+A connection has only counters and times to go by. It stays live through a restart or a replay exactly when the clock doesn't go back, and each frame comes within the timeout of the last ok one, with a counter that's one of these:
+- The next in order.
+- Ahead, skipping no more than `tolerance` frames, and no more than the budget has left.
+- The newest frame's own, with a repeat still allowed.
+
+The first two kinds are acted on, with no acknowledgement. At a width of 8 and a tolerance of 2, a prompt restart from 0 can go unseen after 253, 254, 255 or 0. At a width of 4, that's 4 of the 16 counters. Replayed frames fit in the same way if they're nearly or exactly a whole number of laps old. On a connection that's already safe, such frames are no fault either.
+
+**The sure remedy for a restart is silence: after one, the sender stays silent for longer than the timeout.** The connection is then safe whatever counter comes next, even if you didn't poll, and needs a clean run and an acknowledgement. The connection has to see that silence, so go by the longest timeout that you'll set, and add the longest that the bus can hold a frame back. That doesn't stop a replay, which needn't keep silent.
 
 ### Choosing the settings
 - **`timeout`** has to be longer than `tolerance` + 1 of the sender's periods, plus jitter, or a tolerated gap will trip it. With one of your cycles and the time that the outputs need, it has to fit in the time that the plant can safely run on an old value. Use a clock that never wraps or steps back, since that's a fault.
@@ -191,6 +202,7 @@ These also hold for a plain receiver, from when it's new, and are about the fram
 These hold for a supervised connection, with any settings and any calls at any times (histories.stet and harms.stet).
 - From start-up or any fault, no frame is acted on until there has been a fresh clean run and then an acknowledgement.
 - No call leaves a connection live more than the timeout after its last ok frame. After a change, that's the new timeout.
+- A frame leaves a live connection live exactly as [listed above](#restarts-and-replays-that-go-unseen). After a silence that's longer than the timeout, no frame is acted on without a new clean run and an acknowledgement, whatever its counter.
 - Changing the timeout never makes a safe connection live, and never alters any frame's verdict or missing count.
 - A change is refused only if the new timeout is 0. Any other is kept as given, and no other setting changes.
 - While it stays live, the frames acted on only go forward, so none is acted on twice. This needs the half-lap limit below, but only while it's live.
