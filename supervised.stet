@@ -65,6 +65,10 @@ pub type Connection {
   pub readonly settings: Settings,
   pub readonly cause: Cause?,  // Why it's safe, or none while it's live.
 
+  // Whether a frame has been behind since it was last live, as in a replay. Read it before
+  // acknowledging, which clears it.
+  pub readonly has_gone_back: Bool,
+
   internal readonly receiver: Receiver,
   internal readonly last_call_time: u64,
   internal readonly last_ok_time: u64?,
@@ -81,6 +85,7 @@ pub fn Connection.new(settings: Settings) -> Connection {
   Connection {
     settings,
     cause: :start_up,
+    has_gone_back: false,
     receiver: Receiver(settings.config),
     last_call_time: 0,
     last_ok_time: none,

@@ -311,7 +311,7 @@ fn live_after(newest: Int) -> Connection {
 test "a restart whose counter fits is acted on, unless it comes after the timeout" {
   (frame, answer) = each(("0@3", "acted+1: live"), ("0@13", "ok+1: timeout"))
   var connection = live_after(254)
-  expect play(edit connection, frame) == answer
+  expect play(edit connection, frame) == answer and not connection.has_gone_back
 }
 
 test "a restart from 0 goes unseen after just four counters, and never after a long silence" {
@@ -331,4 +331,43 @@ test "a restart that would fit is seen if the budget or the repeats are used up"
 
   var connection = live_after(newest)
   expect play(edit connection, script) == answer
+}
+
+test "a replay after a timeout reads as gone back, until an acknowledgement is accepted" {
+  var connection = live_connection()
+  expect play(edit connection, "13,14,15,16,17,18@3") == "acted acted acted acted acted acted: live"
+  expect play(edit connection, "poll@14") == ": timeout" and not connection.has_gone_back
+  expect play(edit connection, "13,14,15,16@15") == "wrong_sequence ok ok ok: timeout, ready"
+  expect connection.has_gone_back
+  expect play(edit connection, "ack@15") == "accepted: live" and not connection.has_gone_back
+}
+
+test "only a frame that's behind makes it gone back, and no other call clears that" {
+  var connection = live_connection()
+  expect play(edit connection, "12@3 12@4 256@5 140@6")
+    == "repeated wrong_sequence wrong_sequence lost+127: wrong_sequence"
+  expect not connection.has_gone_back
+
+  for (script, answer) in [
+    ("13@7", "wrong_sequence: wrong_sequence"),
+    ("ack@7", "refused: wrong_sequence"),
+    ("timeout=20@8", "accepted: wrong_sequence"),
+    ("poll@100", ": wrong_sequence"),
+    ("14,15,16@101", "ok ok ok: wrong_sequence, ready"),
+  ] {
+    expect play(edit connection, script) == answer and connection.has_gone_back
+  }
+}
+
+test "it can go back inside a batch" {
+  var connection = live_connection()
+  expect play(edit connection, "13,14,0,1@3") == "acted acted wrong_sequence ok: wrong_sequence"
+  expect connection.has_gone_back
+}
+
+test "it can go back during start-up" {
+  var connection = new_connection()
+  expect not connection.has_gone_back
+  expect play(edit connection, "10@0") == "ok: start_up" and not connection.has_gone_back
+  expect play(edit connection, "9@1") == "wrong_sequence: start_up" and connection.has_gone_back
 }
