@@ -127,8 +127,7 @@ pub proof fn acting_goes_forward(history: History, frames: [Frame], first: Int, 
   require history.has_stream(frames, first, second + 1)
   claim frames[first] < frames[second]
 
-  state_follows_rules(history, second)
-  live_receiver_follows(history, frames, first, second + 1)
+  replay_is_never_hidden(history, frames, first, second)
 }
 
 // Those assumptions can be met. Here the two frames that are acted on have a repeat, a poll and a
@@ -150,6 +149,21 @@ pub proof fn live_stream_is_covered(history: History) {
   claim history.is_acted_on(2) and history.is_acted_on(5)
   claim every count in 3..7 { history.after(count).is_live() }
   claim history.has_stream([14, 0, 15, 15, 0, 17], 2, 6)
+}
+
+// No replay is hidden from the operator. Across any faults and recoveries, the frames acted on only
+// go forward, unless a connection that read as gone back was acknowledged in between.
+pub proof fn replay_is_never_hidden(history: History, frames: [Frame], first: Int, second: Int) {
+  require first < second and history.is_acted_on(first) and history.is_acted_on(second)
+  require every at in first..second {
+    if history.is_accepted(at) { not history.after(at).has_gone_back }
+  }
+
+  require history.has_stream(frames, first, second + 1)
+  claim frames[first] < frames[second]
+
+  gone_back_follows_rules(history, second + 1)
+  receiver_follows_until_gone_back(history, frames, first, second + 1)
 }
 
 // A connection that has had the first `count` calls, apart from those that change the timeout.
@@ -251,23 +265,42 @@ proof fn live_is_under_way(history: History, count: Int) {
   }
 }
 
-proof fn live_receiver_follows(history: History, frames: [Frame], first: Int, to: Int) {
+proof fn receiver_follows_until_gone_back(history: History, frames: [Frame], first: Int, to: Int) {
+  spec connection = history.after(to)
+
   require history.has_stream(frames, first, to) and history.is_ok(first)
-  require every count in first + 1..to + 1 { history.after(count).is_live() }
+  require every at in first..to {
+    if history.is_accepted(at) { not history.after(at).has_gone_back }
+  }
+
   decreases to
 
-  claim is_at(history.after(to).receiver, history.newest_since(frames, first, to))
-  claim if to > first + 1 and history.is_ok(to - 1) {
+  claim connection.has_gone_back
+    or is_at(connection.receiver, history.newest_since(frames, first, to))
+  claim if to > first + 1 and history.is_ok(to - 1) and not connection.has_gone_back {
     frames[to - 1] > history.newest_since(frames, first, to - 1)
   }
 
   connection_follows(history, to - 1)
-  if to > first + 1 { live_receiver_follows(history, frames, first, to - 1) }
-
-  // Without this step, the proof takes a long search.
-  prove is_at(history.after(to).receiver, history.newest_since(frames, first, to)) by {
-    cases history.events[to - 1].request
+  gone_back_step(history, to - 1)
+  if to > first + 1 {
+    receiver_follows_until_gone_back(history, frames, first, to - 1)
+    if history.events[to - 1].request is :frame(counter) and not connection.has_gone_back {
+      newest = history.newest_since(frames, first, to - 1)
+      frame_goes_forward(history.after(to - 1).receiver, newest, frames[to - 1], counter)
+      successor_wraps(history.settings.config, counter)
+    }
   }
+}
+
+// A frame that isn't behind leaves the receiver at the newest one, and is only ok if it's newer.
+proof fn frame_goes_forward(receiver: Receiver, newest: Int, frame: Int, counter: u64) {
+  require newest >= 0 and frame >= 0 and is_at(receiver, newest)
+  require counter == frame % lap(receiver) and not is_behind(receiver, counter)
+  require -(lap(receiver) / 2) < frame - newest <= lap(receiver) / 2
+
+  claim frame >= newest and is_at(receiver.state_after([counter], 1), frame)
+  claim frame > newest or receiver.outcome_at([counter], 0).verdict is not :ok
 }
 
 proof fn changes_leave_receiver(history: History, count: Int) {

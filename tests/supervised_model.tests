@@ -13,6 +13,7 @@ type Supervisor {
   run: i128,
   budget: i128,
   causes: List<Cause> = [:start_up],  // Every reason to be safe since it was last live.
+  frames_behind: Int = 0,             // How many there have been in that time.
   time: i128? = none,
   ok_time: i128? = none,
   clean_frames: i128 = 0,
@@ -35,7 +36,11 @@ fn Supervisor.poll(edit self, now: i128) {
 fn Supervisor.acknowledge(edit self, now: i128) -> Bool {
   @poll(now)
   was_ready = @is_ready()
-  if was_ready { @causes.clear() }
+  if was_ready {
+    @causes.clear()
+    @frames_behind = 0
+  }
+
   was_ready
 }
 
@@ -55,6 +60,7 @@ fn Supervisor.classify(edit self, counter: i128, now: i128) -> Decision {
     if counter < @plain.lap() and @plain.newest != counter {
       @plain.newest = counter
       @plain.copies = 0
+      @frames_behind += 1
     }
   }
 
@@ -147,6 +153,7 @@ fn check_call(edit connection: Connection, edit model: Supervisor, fault_percent
 
   expect connection.cause == model.causes.first() and connection.is_ready() == model.is_ready()
   expect connection.is_live() == model.causes.is_empty()
+  expect connection.has_gone_back == (model.frames_behind > 0)
   expect connection.settings.timeout == model.timeout
 }
 
