@@ -23,6 +23,7 @@ The rest are for a supervised connection.
 9. No call leaves a connection live more than the timeout after its last ok frame. That's the timeout in force when the call ends.
 10. While a connection stays live, the frames acted on only go forward, and none is acted on twice, within the same half-lap limit.
 11. Changing the timeout never makes a safe connection live, and never alters any frame's verdict or missing count.
+12. A connection reads as gone back exactly when a frame has been behind since it was last live, or since start-up if it never was.
 
 ## Other rules
 The owner has settled these readings of SPEC.md for the plain receiver.

@@ -63,7 +63,11 @@ fn main() {
   // It begins safe. A batch has one time, and needs exactly one decision for each counter.
   var decisions = [Decision { verdict: :lost }; 3]
   connection.classify_batch([10, 11, 12], now: 2, edit decisions)
-  if connection.is_ready() { Console.print("ask the operator") }
+
+  // The operator needs to know if it has gone back, since the cause may not show that.
+  if connection.is_ready() {
+    Console.print(if connection.has_gone_back { "warn of a replay" } else { "ask the operator" })
+  }
 
   // Acknowledge when the operator says so.
   if connection.acknowledge(now: 4) is :accepted { Console.print("live") }
@@ -87,7 +91,7 @@ demo/main.stet is a small supervised controller, which `stet build demo/main.ste
 
 Times and the three new settings go up to 2^64 − 1. `Settings` fails with `:zero_timeout` or `:zero_run` if that one is 0. Each frame's `Decision` has its `verdict`, its `missing` count, and `should_act`, which is true only if the frame is ok and the connection is live after it. An empty batch is a poll.
 
-`is_live()`, `is_ready()` and `cause` give the state as of the last call. `cause` is none while it's live, and otherwise the first of these since it was last live. Every call checks the time before anything else, and then carries on.
+`is_live()`, `is_ready()`, `has_gone_back` and `cause` give the state as of the last call. `cause` is none while it's live, and otherwise the first of these since it was last live. Every call checks the time before anything else, and then carries on.
 
 | Cause | When |
 |-|-|
@@ -100,6 +104,13 @@ Times and the three new settings go up to 2^64 − 1. `Settings` fails with `:ze
 - **A clean run** is complete once `run` frames in a row are ok with nothing missing, and that clears the budget's sum. A repeated frame neither counts nor breaks it. Any gap or fault starts it again, even while safe. After a clock or timeout fault, the same call's frames count towards the new run.
 - **Acknowledging.** A safe connection is *ready* while its clean run is complete and unbroken, and `acknowledge` then makes it live. At any other time it's `:refused` and forgotten, also when the connection is already live.
 - **Finding the sender again.** Verdicts follow the plain receiver's table, except that a frame that's behind becomes the newest, with no repeats counted. It's still wrong-sequence, but an old frame can then be ok again. So there's no need for a new `Connection` after a restart or a stray counter. Later gaps are counted from that frame, so **frames that did arrive may be reported as missing**. At a tolerance of 2, the 13 in 10, 11, 12, 9, 13 is lost with 3 missing. The connection is safe by then.
+
+### Before you acknowledge
+**Look at `has_gone_back` as well as the cause.** Only the first cause is kept, so after a timeout, a replay reads as ready with the cause `:timeout`, just as a harmless outage does. `has_gone_back` is true once any frame has been behind, live or safe, alone or in a batch. Nothing else sets it, not even one repeat too many or a counter that's too large. It stays true until an acknowledgement is accepted, so it's never true while the connection is live.
+
+It only informs, and blocks no acknowledgement. If it's true, have the operator find out why before going on. Read it again just before you call `acknowledge`, since a replay may have begun after the operator looked.
+- **True doesn't say why.** A replay, a restart, one late frame and the real frames after a stray counter all set it, and so can an outage of half a lap or more. Nor does it say whether a replay is over.
+- **False doesn't show that the frames are new.** It misses a restart or a replay whose counters look ahead or repeated, as those that are half a lap old or more can. It misses old frames that come in order for the first time, as from a stalled queue, or to a new `Connection`. And once a replay has been acknowledged, the rest of it doesn't set it again.
 
 ### Changing the timeout
 `change_timeout` gives a running connection another timeout, as for a sender that slows down while its machine is idle. The other settings stay fixed.
@@ -140,7 +151,7 @@ live, with a timeout of 10
 
 ### What supervising can't tell you
 - **A restart or a replay can go unseen,** as the next section describes.
-- **A replay can't be told from a restart.** If either trips the connection, it can then make a clean run. If someone acknowledges during a replay, the old frames are acted on, even those that were acted on before. So acknowledge only once the cause is understood, and never on every cycle or for as long as a button is held. Keeping out an attacker takes authenticated frames too.
+- **A replay can't be told from a restart.** If either trips the connection, it can then make a clean run. If someone acknowledges during a replay, the old frames are acted on, even those that were acted on before. So acknowledge only once the cause and `has_gone_back` are understood, and never on every cycle or for as long as a button is held. Keeping out an attacker takes authenticated frames too.
 - **Time only passes when you call.** Silence isn't seen without a poll, or if your clock stops. A frame counts as arriving at its call's time, however long it waited in a queue.
 - **A frame that's half a lap old or more** may still look new, and be acted on.
 
@@ -206,6 +217,8 @@ These hold for a supervised connection, with any settings and any calls at any t
 - Changing the timeout never makes a safe connection live, and never alters any frame's verdict or missing count.
 - A change is refused only if the new timeout is 0. Any other is kept as given, and no other setting changes.
 - While it stays live, the frames acted on only go forward, so none is acted on twice. This needs the half-lap limit below, but only while it's live.
+- It reads as gone back exactly when a frame has been behind since it was last live, or since start-up if it never was.
+- Across faults and recoveries too, the frames acted on only go forward, unless it was acknowledged while it read as gone back. This needs the half-lap limit for all the frames in between.
 - Its cause, whether it's ready, each acknowledgement's answer, and each frame's verdict, missing count and `should_act` are exactly what the rules above say. So it does go live, and never trips without a fault. Shortening the timeout to one that has already passed counts as a fault on a live connection.
 - `classify` and `classify_batch` give exactly the answers and final state that the full state machine gives frame by frame, and an empty batch is a poll. Once the first frame has come, they skip that machine for a frame in order, or a batch that's all in order.
 - Every call ends, and can't panic if a batch has as many decisions as counters.

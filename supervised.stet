@@ -123,6 +123,7 @@ pub fn Connection.acknowledge(edit self, now: u64) -> Acknowledgement {
   @poll(now)
   if not @is_ready() { return :refused }
   @cause = none
+  @has_gone_back = false
   :accepted
 }
 
@@ -163,7 +164,7 @@ pub fn Connection.classify_in_full(edit self, counter: u64, now: u64) -> Decisio
     :lost => @trip(:lost)
     :wrong_sequence => {
       @trip(:wrong_sequence)
-      @receiver.follow_sender_back(counter)
+      if @receiver.follow_sender_back(counter) { @has_gone_back = true }
     }
   }
 
@@ -214,11 +215,13 @@ fn Connection.count_gap(edit self, missing: u64) {
   }
 }
 
-// Makes a wrong-sequence frame the newest, unless it's oversized or is one repeat too many. Old
-// frames can then be ok again, so this is only for a connection that has tripped.
-fn Receiver.follow_sender_back(edit self, counter: u64) {
+// Makes a wrong-sequence frame the newest if it's behind, and says whether it was. It isn't if it's
+// oversized or is one repeat too many. Old frames can then be ok again, so this is only for a
+// connection that has tripped.
+fn Receiver.follow_sender_back(edit self, counter: u64) -> Bool {
   next = @config.counter_after(counter)
-  if counter > @config.largest_counter or next == @expected { return }
+  if counter > @config.largest_counter or next == @expected { return false }
   @expected = next
   @repeats = 0
+  true
 }
