@@ -20,7 +20,7 @@ const cycles: List<(u64, Input)> = [
   (16, :silence),
   (17, :silence),
 
-  // The sender has restarted, and is found again.
+  // The sender has restarted, and is found again. The operator is shown that it has gone back.
   (18, :frame(0, 5)),
   (19, :frame(1, 10)),
   (20, :frame(2, 15)),
@@ -30,7 +30,8 @@ const cycles: List<(u64, Input)> = [
 
 fn describe(connection: Connection) -> Text {
   cause = connection.cause else return "live"
-  if connection.is_ready() { "safe ({cause.name}) and ready" } else { "safe ({cause.name})" }
+  why = if connection.has_gone_back { "{cause.name}, gone back" } else { "{cause.name}" }
+  if connection.is_ready() { "safe ({why}) and ready" } else { "safe ({why})" }
 }
 
 fn main() {

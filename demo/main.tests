@@ -14,9 +14,9 @@ test "the valve follows the frames that are acted on, and is closed while the co
     "6: counter 2 is ok, 1 missing; live, valve at 50%",
     "16: no frame; live, valve at 50%",
     "17: no frame; safe (timeout), valve at 0%",
-    "18: counter 0 is wrong_sequence, 0 missing; safe (timeout), valve at 0%",
-    "19: counter 1 is ok, 0 missing; safe (timeout), valve at 0%",
-    "20: counter 2 is ok, 0 missing; safe (timeout) and ready, valve at 0%",
+    "18: counter 0 is wrong_sequence, 0 missing; safe (timeout, gone back), valve at 0%",
+    "19: counter 1 is ok, 0 missing; safe (timeout, gone back), valve at 0%",
+    "20: counter 2 is ok, 0 missing; safe (timeout, gone back) and ready, valve at 0%",
     "21: acknowledgement accepted; live, valve at 0%",
     "22: counter 3 is ok, 0 missing; live, valve at 20%",
   ]
