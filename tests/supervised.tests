@@ -287,17 +287,31 @@ test "a live connection trips at once if its new timeout has already passed" {
   expect play(edit connection, "15@9 ack@9 16@9") == "ok accepted acted: live"
 }
 
-test "a safe connection stays ready if its new timeout has already passed, until its next call" {
+fn ready_connection() -> Connection {
+  var connection = new_connection()
+  expect play(edit connection, "10@2 11@2 12@2") == "ok ok ok: start_up, ready"
+  connection
+}
+
+test "a safe connection starts its clean run again if its new timeout has already passed" {
   (script, answer) = each(
     ("ack@6", "refused: start_up"),
     ("ack@5", "refused: start_up"),
     ("timeout=10@6 ack@6", "accepted refused: start_up"),
     ("13@6 ack@6", "ok refused: start_up"),
+    ("ack@6 13@7 14@8", "refused ok ok: start_up"),
+    ("ack@6 13@7 14@8 15@9", "refused ok ok ok: start_up, ready"),
   )
 
-  var connection = new_connection()
-  expect play(edit connection, "10@0 11@1 12@2 timeout=3@6") == "ok ok ok accepted: start_up, ready"
+  var connection = ready_connection()
+  expect play(edit connection, "timeout=3@6") == "accepted: start_up"
   expect play(edit connection, script) == answer
+}
+
+test "a safe connection stays ready if its new timeout hasn't quite passed" {
+  var connection = ready_connection()
+  expect play(edit connection, "timeout=4@6") == "accepted: start_up, ready"
+  expect play(edit connection, "ack@6") == "accepted: live"
 }
 
 // A connection that has been live since time 2, and whose newest frame has this counter.
