@@ -55,6 +55,20 @@ pub proof fn silence_is_never_live(history: History, count: Int) {
   }
 }
 
+// After any call, an acknowledgement at that same time is accepted exactly when it reads as ready.
+pub proof fn ready_means_accepted(history: History, at: Int) {
+  spec connection = history.after(at + 1)
+
+  require 0 <= at < history.events.size
+
+  claim connection.is_ready() == accepts_acknowledgement(connection, history.events[at].now)
+}
+
+spec fn accepts_acknowledgement(before: Connection, now: u64) -> Bool {
+  var connection = before
+  connection.acknowledge(now) is :accepted
+}
+
 // Exactly which frames a live connection lets by, whoever sent them and whenever. A restart or a
 // replay goes unseen for as long as its frames are among these.
 pub proof fn only_fitting_frames_go_unseen(history: History, at: Int, counter: u64) {

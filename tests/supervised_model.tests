@@ -155,6 +155,10 @@ fn check_call(edit connection: Connection, edit model: Supervisor, fault_percent
   expect connection.is_live() == model.causes.is_empty()
   expect connection.has_gone_back == (model.frames_behind > 0)
   expect connection.settings.timeout == model.timeout
+
+  // This asks the connection alone, so it holds even if the model shares a mistake.
+  var trial = copy connection
+  expect (trial.acknowledge(now) is :accepted) == connection.is_ready()
 }
 
 test "any mix of calls gets the model's answers and states" (
