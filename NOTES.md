@@ -1,7 +1,7 @@
 # Notes
 
 ## Open questions
-- **Should a live connection trip if its timeout is shortened to less than the silence so far?** Here it does. The ticket says that a live connection stays live, but also that the new timeout is in force at once and counted from the last ok frame. After an ok frame at 2, a change to 3 at time 6 would then leave it live past its timeout, which rule 9 forbids. So that change is accepted, and the connection is safe with the cause timeout, as after any other. Refusing the change would keep rule 9 too, and wouldn't stop the plant, but would leave it running on a slacker timeout than was asked for.
+None.
 
 ## Rules that must always hold
 These hold for a plain receiver and for a supervised connection.
@@ -24,6 +24,7 @@ The rest are for a supervised connection.
 10. While a connection stays live, the frames acted on only go forward, and none is acted on twice, within the same half-lap limit.
 11. Changing the timeout never makes a safe connection live, and never alters any frame's verdict or missing count.
 12. A connection reads as gone back exactly when a frame has been behind since it was last live, or since start-up if it never was.
+13. After any call, an acknowledgement at that same time is accepted exactly when the connection reads as ready.
 
 ## Other rules
 The owner has settled these readings of SPEC.md for the plain receiver.
@@ -40,4 +41,3 @@ These are for a supervised connection.
 - Only a frame with something missing can be a budget fault. So a sum that's already over the budget doesn't stop the clean run that clears it.
 - The frame after a gap isn't part of the new clean run, and nor is a lost or wrong-sequence one.
 - If the timeout and the run are both 0, the refusal names the timeout.
-- A safe connection keeps its clean run and readiness through a change, even to a timeout that has already passed, since rule 9 is only about live ones. Its next call finds the timeout, so an acknowledgement is refused.

@@ -146,8 +146,8 @@ live, with a timeout of 10
 ```
 - **It checks the time first,** against the old timeout, so a longer one that comes too late doesn't save the connection.
 - **A timeout of 0 is `:refused`,** and the old one stays. Any other, up to 2^64 − 1, is `:accepted`, live or safe. It's in force at once, shows in `settings.timeout`, and is counted from the last ok frame and not from the change.
-- **The change isn't itself a fault.** A live connection stays live, with the exception below, and a safe one keeps its cause. The clean run, readiness, the budget's sum, the newest frame and its repeats all carry over.
-- **A new timeout that has already passed trips a live connection** in that call, with the cause `:timeout`, since no call may leave one live past its timeout. After an ok frame at 2, a change to 3 leaves it live at time 5, and safe at time 6. A connection that's already safe keeps its clean run until its next call finds the timeout, so it can read as ready and still refuse an acknowledgement.
+- **The change isn't itself a fault,** with the exception below. A live connection stays live, and a safe one keeps its cause. The clean run, readiness, the budget's sum, the newest frame and its repeats all carry over.
+- **A new timeout that has already passed is a timeout fault** in that call, though the change is still accepted. A live connection trips with the cause `:timeout`. A safe one keeps its cause and starts its clean run again, so it's no longer ready. After an ok frame at 2, a change to 3 is no fault at time 5, and is one at time 6.
 
 ### What supervising can't tell you
 - **A restart or a replay can go unseen,** as the next section describes.
@@ -217,9 +217,10 @@ These hold for a supervised connection, with any settings and any calls at any t
 - Changing the timeout never makes a safe connection live, and never alters any frame's verdict or missing count.
 - A change is refused only if the new timeout is 0. Any other is kept as given, and no other setting changes.
 - While it stays live, the frames acted on only go forward, so none is acted on twice. This needs the half-lap limit below, but only while it's live.
+- After any call, an acknowledgement at that same time is accepted exactly when it reads as ready.
 - It reads as gone back exactly when a frame has been behind since it was last live, or since start-up if it never was.
 - Across faults and recoveries too, the frames acted on only go forward, unless it was acknowledged while it read as gone back. This needs the half-lap limit for all the frames in between.
-- Its cause, whether it's ready, each acknowledgement's answer, and each frame's verdict, missing count and `should_act` are exactly what the rules above say. So it does go live, and never trips without a fault. Shortening the timeout to one that has already passed counts as a fault on a live connection.
+- Its cause, whether it's ready, each acknowledgement's answer, and each frame's verdict, missing count and `should_act` are exactly what the rules above say. So it does go live, and never trips without a fault. Shortening the timeout to one that has already passed counts as a fault, live or safe.
 - `classify` and `classify_batch` give exactly the answers and final state that the full state machine gives frame by frame, and an empty batch is a poll. Once the first frame has come, they skip that machine for a frame in order, or a batch that's all in order.
 - Every call ends, and can't panic if a batch has as many decisions as counters.
 - `Settings` refuses just a timeout or a run of 0, says which, and keeps the rest as given.

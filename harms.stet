@@ -41,12 +41,12 @@ pub proof fn silence_is_never_live(history: History, count: Int) {
       and 0 <= history.events[count - 1].now - history.events[last_ok].now <= history.timeout(count)
   }
 
-  // Nor does a clean run outlast the timeout that a call began with.
+  // Nor does a clean run outlast the timeout that a call began with, or the one that it left.
   claim if history.clean_frames(count) > 0 {
     last_ok >= 0
       and 0
         <= history.events[count - 1].now - history.events[last_ok].now
-        <= history.timeout(count - 1)
+        <= min(history.timeout(count - 1), history.timeout(count))
   }
 
   if count > 0 {

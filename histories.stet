@@ -82,7 +82,7 @@ spec fn History.timeout(self, count: Int) -> u64 {
   @timeout(count - 1)
 }
 
-// Every call is held to the timeout that it found, and on a live connection to the one it leaves.
+// Every call is held to the timeout that it found, and to the one that it leaves.
 spec fn History.time_fault(self, at: Int) -> Cause? {
   require 0 <= at < @events.size
 
@@ -90,8 +90,7 @@ spec fn History.time_fault(self, at: Int) -> Cause? {
   if at > 0 and now < @events[at - 1].now { return :clock }
   if @last_ok(at) < 0 { return none }
   silence = now - @events[@last_ok(at)].now
-  if silence > @timeout(at) { return :timeout }
-  if @after(at).is_live() and silence > @timeout(at + 1) { return :timeout }
+  if silence > @timeout(at) or silence > @timeout(at + 1) { return :timeout }
   none
 }
 

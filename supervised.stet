@@ -128,7 +128,7 @@ pub fn Connection.acknowledge(edit self, now: u64) -> Acknowledgement {
 }
 
 // Checks the time against the old timeout, and then puts the new one in force, unless it's 0. It's
-// counted from the last ok frame, so a live connection trips if it has already passed.
+// counted from the last ok frame, so it's a fault if it has already passed, live or safe.
 pub fn Connection.change_timeout(edit self, timeout: u64, now: u64) -> TimeoutChange {
   claim (result is :refused) == (timeout == 0)
   claim @settings
@@ -142,8 +142,8 @@ pub fn Connection.change_timeout(edit self, timeout: u64, now: u64) -> TimeoutCh
   if timeout == 0 { return :refused }
   @settings.timeout = timeout
 
-  // No call may leave a connection live past its timeout. A safe one keeps its clean run.
-  if @is_live() { @poll(now) }
+  // No call may leave a connection live or ready past its timeout.
+  @poll(now)
   :accepted
 }
 

@@ -47,7 +47,7 @@ fn Supervisor.acknowledge(edit self, now: i128) -> Bool {
 fn Supervisor.change_timeout(edit self, timeout: i128, now: i128) -> Bool {
   @poll(now)
   if timeout > 0 { @timeout = timeout }
-  if @causes.is_empty() and @ok_time is some(time) and now - time > @timeout { @fault(:timeout) }
+  if @ok_time is some(time) and now - time > @timeout { @fault(:timeout) }
   timeout > 0
 }
 
