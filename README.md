@@ -166,7 +166,8 @@ The first two kinds are acted on, with no acknowledgement. At a width of 8 and a
 **The sure remedy for a restart is silence: after one, the sender stays silent for longer than the timeout.** The connection is then safe whatever counter comes next, even if you didn't poll, and needs a clean run and an acknowledgement. The connection has to see that silence, so go by the longest timeout that you'll set, and add the longest that the bus can hold a frame back. That doesn't stop a replay, which needn't keep silent.
 
 ### Choosing the settings
-- **`timeout`** has to be longer than `tolerance` + 1 of the sender's periods, plus jitter, or a tolerated gap will trip it. With one of your cycles and the time that the outputs need, it has to fit in the time that the plant can safely run on an old value. Use a clock that never wraps or steps back, since that's a fault.
+- **`timeout`** has to be longer than `tolerance` + 1 of the sender's periods, plus jitter, or a tolerated gap will trip it. With one of your cycles and the time that the outputs need, it has to fit in the time that the plant can safely run with no new frame. Use a clock that never wraps or steps back, since that's a fault.
+- **The timeout limits only silence, and not a value's age.** If a sender makes a frame every tick and a queue hands one over every 10, a timeout of 10 never trips, and the thousandth is acted on about 9,000 ticks late. No setting limits that. To limit age, a plant also needs each frame to carry the time when its value was made, on a clock that's kept in step with yours, or to echo a recent time that you sent. Drop a frame that's too old before you classify it, and poll instead, so that a backlog becomes silence. A value in use can then be as old as that limit plus the timeout, one of your cycles and the time that the outputs need.
 - **`width`** should make half a lap outlast both the longest timeout that you'll set and the longest that the bus can hold a frame back. Keep `tolerance` far below half a lap.
 - **`run`** is the evidence that you want before a restart. Make it longer than the most old frames that the bus can store and deliver in order, and short enough that a healthy bus often manages it, since only a clean run clears the budget.
 - **`budget`** is how many frames may go missing between clean runs. So a connection that stays live can lose up to `budget` frames in every `budget` + `run` + 1, and a short run with a large budget lets a poor bus through. Below `tolerance`, one tolerated gap can trip it, and at 0 any gap does.

@@ -385,3 +385,12 @@ test "it can go back during start-up" {
   expect play(edit connection, "10@0") == "ok: start_up" and not connection.has_gone_back
   expect play(edit connection, "9@1") == "wrong_sequence: start_up" and connection.has_gone_back
 }
+
+// A sender makes a frame every tick from time 3, and a queue hands one over every 10 ticks.
+test "the timeout limits only silence, so frames that come ever later are all acted on" {
+  var connection = live_connection()
+  expect play(edit connection, "13@12 14@22 15@32") == "acted acted acted: live"
+  for sent in 3..1000 {
+    expect play(edit connection, "{(13 + sent) % 256}@{12 + 10 * sent}") == "acted: live"
+  }
+}
