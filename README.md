@@ -42,7 +42,7 @@ lost 4
 | Behind, by less than half a lap | `:wrong_sequence` | 0 | Stays as it was |
 | Too large for the width, even if it's the first | `:wrong_sequence` | 0 | Stays as it was |
 
-Each call updates the `Receiver` in place, and its fields `has_started`, `expected` and `repeats` can be read. `expected` means nothing until it has started. No fault latches, so the controller has to remember one. Make a new `Receiver` when the sender restarts.
+Each call updates the `Receiver` in place, so [don't classify on a copy](#many-connections-and-copies). Its fields `has_started`, `expected` and `repeats` can be read. `expected` means nothing until it has started. No fault latches, so the controller has to remember one. Make a new `Receiver` when the sender restarts.
 
 ## What a counter can't tell you
 - **A long outage.** Silence and whole laps don't show at all. An outage that skips half a lap or more may never be called lost: its frames can be wrong-sequence until the counter comes round, and then ok with nothing missing. So treat wrong-sequence as a fault too, keep a watchdog timer that only ok frames reset, and choose a width whose half lap outlasts it.
@@ -149,6 +149,49 @@ live, with a timeout of 10
 - **The change isn't itself a fault,** with the exception below. A live connection stays live, and a safe one keeps its cause. The clean run, readiness, the budget's sum, the newest frame and its repeats all carry over.
 - **A new timeout that has already passed is a timeout fault** in that call, though the change is still accepted. A live connection trips with the cause `:timeout`. A safe one keeps its cause and starts its clean run again, so it's no longer ready. After an ok frame at 2, a change to 3 is no fault at time 5, and is one at time 6.
 
+### Many connections, and copies
+**A copy of a `Receiver` or a `Connection` is separate,** and the original never learns what the copy was given. A helper that's declared `-> Connection` returns a copy, so classifying on its result can act on the same frame again and again, and forgets every fault. The compiler may not warn you. Update each one where it's kept: by its index, with `for edit`, or through a helper that's declared `-> edit Connection`.
+
+```stet
+import plant/seqguard { Config, Connection, Settings }
+
+type Plant { connections: [Connection; 3] }
+type Station = Int where 0 <= it < 3
+
+// With `edit`, this gives the plant's own connection. Without it, each call would give a new copy.
+fn Plant.connection(self, station: Station) -> edit Connection { @connections[station] }
+
+fn main() {
+  config = Config(width: 8, tolerance: 2, max_repeats: 1)
+  settings = Settings(config, timeout: 10, run: 1, budget: 4)
+  var plant = Plant { connections: [Connection(settings); 3] }
+
+  // Station 1 starts up, and the operator acknowledges it.
+  _ = plant.connections[1].classify(12, now: 2)
+  _ = plant.connections[1].acknowledge(now: 2)
+
+  // Its next frame arrives twice, and is acted on once.
+  for now in [u64(3), 4] {
+    decision = plant.connection(1).classify(13, now)
+    Console.print(if decision.should_act { "act on it" } else { decision.verdict.name })
+  }
+
+  // Poll them all in place.
+  for edit connection in plant.connections { connection.poll(now: 14) }
+  for station, connection in plant.connections {
+    if connection.cause is some(cause) { Console.print("hold {station} safe: {cause.name}") }
+  }
+}
+```
+That prints:
+```text
+act on it
+repeated
+hold 0 safe: start_up
+hold 1 safe: timeout
+hold 2 safe: start_up
+```
+
 ### What supervising can't tell you
 - **A restart or a replay can go unseen,** as the next section describes.
 - **A replay can't be told from a restart.** If either trips the connection, it can then make a clean run. If someone acknowledges during a replay, the old frames are acted on, even those that were acted on before. So acknowledge only once the cause and `has_gone_back` are understood, and never on every cycle or for as long as a button is held. Keeping out an attacker takes authenticated frames too.
@@ -237,4 +280,4 @@ These hold for a supervised connection, with any settings and any calls at any t
 - The wording of the errors, and the demo, are only tested. The advice on settings is neither proved nor tested.
 - The times above, and so what the vector instructions gain, are only measured by hand.
 
-The tests also compare streams and supervised calls with separate models of the rules, at settings of all sizes, and clean and noisy batches with the full state machine. `stet test --scripts` adds the package to new programs. Three are the examples above, whose output is compared with this page. Others compare optimized builds, with and without AVX-512, with the full state machine on 28 million plain frames and 23 million supervised ones.
+The tests also compare streams and supervised calls with separate models of the rules, at settings of all sizes, and clean and noisy batches with the full state machine. `stet test --scripts` adds the package to new programs. Four are the examples above, whose output is compared with this page. Others compare optimized builds, with and without AVX-512, with the full state machine on 28 million plain frames and 23 million supervised ones.

@@ -62,6 +62,7 @@ pub type Verdict =
 pub data Outcome { verdict: Verdict, missing: u64 = 0 }
 
 // The state of one connection. It's a plain value, so it can be kept or copied without the heap.
+// A copy is separate, so classify on the original.
 pub type Receiver {
   pub readonly config: Config,
   pub readonly has_started: Bool,  // Whether there has been a first frame to count from.

@@ -60,7 +60,8 @@ pub data Decision { verdict: Verdict, should_act: Bool = false, missing: u64 = 0
 pub type Acknowledgement = accepted | refused
 pub type TimeoutChange = accepted | refused
 
-// The state of one supervised connection, as of its last call. Like a Receiver, it's a plain value.
+// The state of one supervised connection, as of its last call. Like a Receiver, it's a plain value,
+// and a copy is separate.
 pub type Connection {
   pub readonly settings: Settings,
   pub readonly cause: Cause?,  // Why it's safe, or none while it's live.

@@ -17,7 +17,7 @@ readme_block() {
 
 stet new . tool empty
 stet add "$package" "$(sed -n 's/.*`stet add DIR \([^`]*\)`.*/\1/p' "$package/README.md")"
-for example in 1 2 3; do
+for example in 1 2 3 4; do
   readme_block stet $example > src/main.stet
   readme_block text $example > wanted
   test -s wanted

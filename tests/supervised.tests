@@ -394,3 +394,10 @@ test "the timeout limits only silence, so frames that come ever later are all ac
     expect play(edit connection, "{(13 + sent) % 256}@{12 + 10 * sent}") == "acted: live"
   }
 }
+
+test "a copy of a connection is separate, so each acts on the same frame" {
+  var connection = live_connection()
+  var other = copy connection
+  expect play(edit other, "13@3") == "acted: live"
+  expect play(edit connection, "13@4 13@5") == "acted repeated: live"
+}
