@@ -108,7 +108,6 @@ pub proof fn long_silence_needs_recovery(history: History, first: Int, at: Int) 
   }
 
   acting_needs_recovery(history, at)
-  prove history.fault(first) is not none
 }
 
 // The highest of the sender's numbers among the frames in `first..to`. `frames` has a number for
@@ -302,7 +301,6 @@ proof fn receiver_follows_until_gone_back(history: History, frames: [Frame], fir
     if history.events[to - 1].request is :frame(counter) and not connection.has_gone_back {
       newest = history.newest_since(frames, first, to - 1)
       frame_goes_forward(history.after(to - 1).receiver, newest, frames[to - 1], counter)
-      successor_wraps(history.settings.config, counter)
     }
   }
 }
