@@ -36,6 +36,14 @@ fn play_batch(edit connection: Connection, counters: [u64], now: u64) -> List<Te
   decisions.map(word_for)
 }
 
+// `live` or the cause, and then `ready` and `gone back` if they apply.
+fn state_of(connection: Connection) -> Text {
+  var words: List<Text> = [connection.cause?.name else "live"]
+  if connection.is_ready() { words.push("ready") }
+  if connection.has_gone_back { words.push("gone back") }
+  words.join(", ")
+}
+
 // Makes calls such as `13@4`, the batch `14,15@4`, `poll@5`, `ack@6` and `timeout=20@7`, and
 // returns their answers. The state that they leave comes after a colon.
 fn play(edit connection: Connection, script: Str) -> Text {
@@ -55,8 +63,7 @@ fn play(edit connection: Connection, script: Str) -> Text {
     }
   }
 
-  state = connection.cause?.name else "live"
-  "{words.join(" ")}: {state}{if connection.is_ready() { ", ready" } else { "" }}"
+  "{words.join(" ")}: {state_of(connection)}"
 }
 
 fn new_connection() -> Connection {
@@ -101,8 +108,9 @@ test "a poll or an acknowledgement sees a timeout or a clock fault by itself" {
 
 test "the sender is found again after a stray counter" {
   var connection = live_connection()
-  expect play(edit connection, "100@3 13@4 14@5 15@6") == "lost+87 wrong_sequence ok ok: lost"
-  expect play(edit connection, "16@7") == "ok: lost, ready"
+  expect play(edit connection, "100@3 13@4 14@5 15@6")
+    == "lost+87 wrong_sequence ok ok: lost, gone back"
+  expect play(edit connection, "16@7") == "ok: lost, ready, gone back"
   expect play(edit connection, "ack@7 17@8") == "accepted acted: live"
 }
 
@@ -131,13 +139,13 @@ test "a stuck sender trips it, and moves nothing" {
 test "a frame that's behind becomes the newest, with no repeats counted" {
   var connection = live_connection()
   expect play(edit connection, "12@2 9@2 9@2 9@2 13@2")
-    == "repeated wrong_sequence repeated wrong_sequence lost+3: wrong_sequence"
+    == "repeated wrong_sequence repeated wrong_sequence lost+3: wrong_sequence, gone back"
 }
 
 test "of two faults at once, the clock is the cause" {
   var connection = live_connection()
-  expect play(edit connection, "200@1 201@2 202@3") == "wrong_sequence ok ok: clock"
-  expect play(edit connection, "203@4") == "ok: clock, ready"
+  expect play(edit connection, "200@1 201@2 202@3") == "wrong_sequence ok ok: clock, gone back"
+  expect play(edit connection, "203@4") == "ok: clock, ready, gone back"
 }
 
 test "the frame that finds a clock fault counts towards the new run" {
@@ -146,10 +154,18 @@ test "the frame that finds a clock fault counts towards the new run" {
 }
 
 test "any gap or fault breaks a clean run while it's safe, and the first cause is kept" {
+  (call, answer) = each(
+    ("14@20", "ok+1: start_up"),
+    ("99@20", "lost+86: start_up"),
+    ("5@20", "wrong_sequence: start_up, gone back"),
+    ("256@20", "wrong_sequence: start_up"),
+    ("poll@19", ": start_up"),
+    ("poll@31", ": start_up"),
+  )
+
   var connection = new_connection()
   expect play(edit connection, "10@20 11@20 12@20") == "ok ok ok: start_up, ready"
-  _ = play(edit connection, each("14@20", "99@20", "5@20", "256@20", "poll@19", "poll@31"))
-  expect play(edit connection, "") == ": start_up"
+  expect play(edit connection, call) == answer
 }
 
 test "a replay can't be told from a restart, so an acknowledgement has it acted on" {
@@ -161,8 +177,8 @@ test "a replay can't be told from a restart, so an acknowledgement has it acted 
 test "a restart inside a batch stops the acting there" {
   var connection = live_connection()
   expect play(edit connection, "13,14,0,1,2,3@3")
-    == "acted acted wrong_sequence ok ok ok: wrong_sequence, ready"
-  expect play(edit connection, "5@4") == "ok+1: wrong_sequence"
+    == "acted acted wrong_sequence ok ok ok: wrong_sequence, ready, gone back"
+  expect play(edit connection, "5@4") == "ok+1: wrong_sequence, gone back"
 }
 
 test "a batch that finds a timeout or a clock fault counts towards the new run" {
@@ -325,7 +341,7 @@ fn live_after(newest: Int) -> Connection {
 test "a restart whose counter fits is acted on, unless it comes after the timeout" {
   (frame, answer) = each(("0@3", "acted+1: live"), ("0@13", "ok+1: timeout"))
   var connection = live_after(254)
-  expect play(edit connection, frame) == answer and not connection.has_gone_back
+  expect play(edit connection, frame) == answer
 }
 
 test "a restart from 0 goes unseen after just four counters, and never after a long silence" {
@@ -350,40 +366,34 @@ test "a restart that would fit is seen if the budget or the repeats are used up"
 test "a replay after a timeout reads as gone back, until an acknowledgement is accepted" {
   var connection = live_connection()
   expect play(edit connection, "13,14,15,16,17,18@3") == "acted acted acted acted acted acted: live"
-  expect play(edit connection, "poll@14") == ": timeout" and not connection.has_gone_back
-  expect play(edit connection, "13,14,15,16@15") == "wrong_sequence ok ok ok: timeout, ready"
-  expect connection.has_gone_back
-  expect play(edit connection, "ack@15") == "accepted: live" and not connection.has_gone_back
+  expect play(edit connection, "poll@14") == ": timeout"
+  expect play(edit connection, "13,14,15,16@15")
+    == "wrong_sequence ok ok ok: timeout, ready, gone back"
+  expect play(edit connection, "ack@15") == "accepted: live"
 }
 
 test "only a frame that's behind makes it gone back, and no other call clears that" {
   var connection = live_connection()
   expect play(edit connection, "12@3 12@4 256@5 140@6")
     == "repeated wrong_sequence wrong_sequence lost+127: wrong_sequence"
-  expect not connection.has_gone_back
-
-  for (script, answer) in [
-    ("13@7", "wrong_sequence: wrong_sequence"),
-    ("ack@7", "refused: wrong_sequence"),
-    ("timeout=20@8", "accepted: wrong_sequence"),
-    ("poll@100", ": wrong_sequence"),
-    ("14,15,16@101", "ok ok ok: wrong_sequence, ready"),
-  ] {
-    expect play(edit connection, script) == answer and connection.has_gone_back
-  }
+  expect play(edit connection, "13@7") == "wrong_sequence: wrong_sequence, gone back"
+  expect play(edit connection, "ack@7") == "refused: wrong_sequence, gone back"
+  expect play(edit connection, "timeout=20@8") == "accepted: wrong_sequence, gone back"
+  expect play(edit connection, "poll@100") == ": wrong_sequence, gone back"
+  expect play(edit connection, "14,15,16@101") == "ok ok ok: wrong_sequence, ready, gone back"
 }
 
 test "it can go back inside a batch" {
   var connection = live_connection()
-  expect play(edit connection, "13,14,0,1@3") == "acted acted wrong_sequence ok: wrong_sequence"
-  expect connection.has_gone_back
+  expect play(edit connection, "13,14,0,1@3")
+    == "acted acted wrong_sequence ok: wrong_sequence, gone back"
 }
 
 test "it can go back during start-up" {
   var connection = new_connection()
-  expect not connection.has_gone_back
-  expect play(edit connection, "10@0") == "ok: start_up" and not connection.has_gone_back
-  expect play(edit connection, "9@1") == "wrong_sequence: start_up" and connection.has_gone_back
+  expect play(edit connection, "") == ": start_up"
+  expect play(edit connection, "10@0") == "ok: start_up"
+  expect play(edit connection, "9@1") == "wrong_sequence: start_up, gone back"
 }
 
 // A sender makes a frame every tick from time 3, and a queue hands one over every 10 ticks.
