@@ -1,9 +1,10 @@
-// A supervised connection's cases, one at a time. `13@4` is counter 13 at time 4.
+// A supervised connection's cases, one at a time.
 import seqguard { Config, Connection, Decision, Settings, SettingsError }
 import sim
 import tasks
-
-const most = u64.max_value()
+import ./supervised/script {
+  live_connection, most, new_connection, play, play_batch, ready_connection, word_for,
+}
 
 test "a timeout or a run of 0 is refused, and the refusal says which" {
   config = Config(64, most / 2, 0)
@@ -20,61 +21,6 @@ test "any other settings are kept as given" {
 
 expect "{SettingsError.zero_timeout}" == "the timeout has to be at least 1 tick"
 expect "{SettingsError.zero_run}" == "the run has to be at least 1 frame"
-
-fn number(text: Str) -> u64 { text.to_u64() else panic("a script has a bad number") }
-
-// The verdict, or `acted` for an ok frame that's acted on, and then any missing count.
-fn word_for(decision: Decision) -> Text {
-  expect decision.verdict is :ok or not decision.should_act
-  word = if decision.should_act { "acted" } else { decision.verdict.name }
-  if decision.missing == 0 { "{word}" } else { "{word}+{decision.missing}" }
-}
-
-fn play_batch(edit connection: Connection, counters: [u64], now: u64) -> List<Text> {
-  var decisions = List.filled(counters.size, Decision { verdict: :lost, should_act: true })
-  connection.classify_batch(counters, now, edit decisions)
-  decisions.map(word_for)
-}
-
-// `live` or the cause, and then `ready` and `gone back` if they apply.
-fn state_of(connection: Connection) -> Text {
-  var words: List<Text> = [connection.cause?.name else "live"]
-  if connection.is_ready() { words.push("ready") }
-  if connection.has_gone_back { words.push("gone back") }
-  words.join(", ")
-}
-
-// Makes calls such as `13@4`, the batch `14,15@4`, `poll@5`, `ack@6` and `timeout=20@7`, and
-// returns their answers. The state that they leave comes after a colon.
-fn play(edit connection: Connection, script: Str) -> Text {
-  var words = List<Text>()
-  for call in script.words() {
-    (what, time) = call.cut('@')
-    now = number(time else "")
-    match what {
-      "poll" => connection.poll(now)
-      "ack" => words.push(connection.acknowledge(now).name)
-      "" => words.append(play_batch(edit connection, [], now))
-      _ if what.strip_prefix("timeout=") is some(timeout) =>
-        words.push(connection.change_timeout(number(timeout), now).name)
-      _ if what.has(',') =>
-        words.append(play_batch(edit connection, what.split(',').map(number), now))
-      else => words.push(word_for(connection.classify(number(what), now)))
-    }
-  }
-
-  "{words.join(" ")}: {state_of(connection)}"
-}
-
-fn new_connection() -> Connection {
-  Connection(Settings(Config(8, 2, 1), timeout: 10, run: 3, budget: 4))
-}
-
-fn live_connection() -> Connection {
-  var connection = new_connection()
-  expect play(edit connection, "10@0 11@1 12@2 ack@2") == "ok ok ok accepted: live"
-  connection
-}
 
 test "start-up takes a clean run and then an acknowledgement" {
   var connection = new_connection()
@@ -303,12 +249,6 @@ test "a live connection trips at once if its new timeout has already passed" {
   expect play(edit connection, "15@9 ack@9 16@9") == "ok accepted acted: live"
 }
 
-fn ready_connection() -> Connection {
-  var connection = new_connection()
-  expect play(edit connection, "10@2 11@2 12@2") == "ok ok ok: start_up, ready"
-  connection
-}
-
 test "a safe connection starts its clean run again if its new timeout has already passed" {
   (script, answer) = each(
     ("ack@6", "refused: start_up"),
@@ -330,23 +270,15 @@ test "a safe connection stays ready if its new timeout hasn't quite passed" {
   expect play(edit connection, "ack@6") == "accepted: live"
 }
 
-// A connection that has been live since time 2, and whose newest frame has this counter.
-fn live_after(newest: Int) -> Connection {
-  var connection = new_connection()
-  run = [2, 1, 0].map(back => "{(newest - back).floor_mod(256)}").join(",")
-  expect play(edit connection, "{run}@2 ack@2") == "ok ok ok accepted: live"
-  connection
-}
-
 test "a restart whose counter fits is acted on, unless it comes after the timeout" {
   (frame, answer) = each(("0@3", "acted+1: live"), ("0@13", "ok+1: timeout"))
-  var connection = live_after(254)
+  var connection = live_connection(newest: 254)
   expect play(edit connection, frame) == answer
 }
 
 test "a restart from 0 goes unseen after just four counters, and never after a long silence" {
   for newest in 0..256 {
-    var prompt = live_after(newest), silent = live_after(newest)
+    var prompt = live_connection(newest), silent = live_connection(newest)
     _ = play(edit prompt, "0,1,2,3@12")
     expect prompt.is_live() == (newest is 253 | 254 | 255 | 0)
     expect not play(edit silent, "0,1,2,3@13").contains("acted") and silent.cause == :timeout
@@ -359,7 +291,7 @@ test "a restart that would fit is seen if the budget or the repeats are used up"
     (0, "0@3 0@3", "repeated wrong_sequence: wrong_sequence"),
   )
 
-  var connection = live_after(newest)
+  var connection = live_connection(newest)
   expect play(edit connection, script) == answer
 }
 
