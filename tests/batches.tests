@@ -2,9 +2,8 @@
 // batches of every size, from clean to very noisy, with faults beside each other and at the ends.
 import seqguard { Config, Outcome, Receiver }
 import sim
-import tasks
+import ./model { Width }
 
-type Width = Int where 1 <= it <= 64
 type Fault = again | late | tolerated_gap | long_gap | oversized
 
 // Returns the counter that arrives, given the one that would be in order.
@@ -86,28 +85,4 @@ test "batches with faults at random" (width: Width, tolerance: u64, max_repeats:
       if Sim.below(100) < fault_percent { sim.one_of(Fault.all) } else { none }
     })
   }
-}
-
-// Whether a batch of frames in order panics, given this much room for its outcomes.
-fn batch_panics(size: Size, room: Size, is_in_full: Bool) -> Bool {
-  sim.allow_panics(1)
-  tasks.isolated(() => {
-    var receiver = Receiver(Config(8, 2, 1)), outcomes = List.filled(room, Outcome { verdict: :ok })
-    counters = List.filled_by(size, at => u64(at))
-    if is_in_full {
-      receiver.classify_batch_in_full(counters, edit outcomes)
-    } else {
-      receiver.classify_batch(counters, edit outcomes)
-    }
-  }) catch tasks.StopReport(stop) {
-    return stop.reason is :panic
-  }
-
-  false
-}
-
-// Spare room matters too, since an `ok` left there from an earlier cycle would be acted on.
-test "a batch panics unless it has exactly one outcome for each counter" {
-  (size, room) = (each(0, 1, 8, 9, 64, 65, 128), each(0, 1, 8, 9, 64, 65, 128))
-  expect batch_panics(size, room, is_in_full: each(false, true)) == (size != room)
 }

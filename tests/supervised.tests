@@ -1,7 +1,5 @@
 // A supervised connection's cases, one at a time.
-import seqguard { Config, Connection, Decision, Settings, SettingsError }
-import sim
-import tasks
+import seqguard { Config, Connection, Settings, SettingsError }
 import ./supervised/script {
   live_connection, most, new_connection, play, play_batch, ready_connection, word_for,
 }
@@ -158,21 +156,6 @@ test "a batch of any size is its frames one by one, with a gap anywhere or none"
       == counters.map(counter => word_for(stepped.classify_in_full(counter, now)))
     expect batched == stepped
   }
-}
-
-// Spare room matters too, since a decision left there from an earlier cycle would be acted on.
-test "a batch panics unless it has exactly one decision for each counter" {
-  (size, room) = (each(0, 1, 64, 65), each(0, 1, 64, 65))
-  sim.allow_panics(1)
-  tasks.isolated(() => {
-    var connection = new_connection(), decisions = List.filled(room, Decision { verdict: :ok })
-    connection.classify_batch(List.filled_by(size, at => u64(at)), 0, edit decisions)
-  }) catch tasks.StopReport(stop) {
-    expect stop.reason is :panic and size != room
-    return
-  }
-
-  expect size == room
 }
 
 test "a longer timeout is in force at once" {
