@@ -126,3 +126,14 @@ test "a batch finds one skipped frame wherever it is" {
   expect outcomes.count(outcome => outcome == Outcome { verdict: :ok }) == 19
   expect receiver.expected == 5
 }
+
+test "a batch may cross the widest wrap" {
+  largest = u64.max_value()
+  var receiver = Receiver(Config(64, 2, 1)), outcomes = [Outcome { verdict: :repeated }; 6]
+  receiver.classify_batch([largest - 1, largest, largest, 0, largest, 4], edit outcomes)
+
+  expect outcomes.map(outcome => outcome.verdict)
+    == [:ok, :ok, :repeated, :ok, :wrong_sequence, :lost]
+  expect outcomes.map(outcome => outcome.missing) == [0, 0, 0, 0, 0, 3]
+  expect receiver.expected == 5
+}

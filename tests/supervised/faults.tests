@@ -1,4 +1,5 @@
 // What trips a connection: the time, a frame's verdict or the budget.
+import seqguard { Config, Connection, Settings }
 import ./script { live_connection, play }
 
 test "silence trips it, and a repeat doesn't break the silence" {
@@ -47,8 +48,24 @@ test "small gaps add up, until a clean run clears them" {
   expect play(edit cleared, "21@7 24@8") == "acted acted+2: live"
 }
 
+test "at a budget of 0 any gap trips it, and it still recovers" {
+  var connection = Connection(Settings(Config(8, 2, 1), timeout: 10, run: 3, budget: 0))
+  expect play(edit connection, "10,11,12@2 ack@2") == "ok ok ok accepted: live"
+  expect play(edit connection, "14@3") == "ok+1: budget"
+  expect play(edit connection, "15,16,17@4") == "ok ok ok: budget, ready"
+  expect play(edit connection, "ack@4 18@5") == "accepted acted: live"
+}
+
 test "of two faults at once, the clock is the cause" {
   var connection = live_connection()
   expect play(edit connection, "200@1 201@2 202@3") == "wrong_sequence ok ok: clock, gone back"
   expect play(edit connection, "203@4") == "ok: clock, ready, gone back"
+}
+
+test "of a timeout and a bad frame in one call, the timeout is the cause" {
+  (frame, answer) =
+    each(("100@13", "lost+87: timeout"), ("9@13", "wrong_sequence: timeout, gone back"))
+
+  var connection = live_connection()
+  expect play(edit connection, frame) == answer
 }

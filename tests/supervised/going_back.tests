@@ -1,5 +1,6 @@
 // A frame that's behind, as after a restart, a replay or a stray counter. The connection follows
 // it, and reads as gone back.
+import seqguard { Config, Connection, Settings }
 import ./script { live_connection, new_connection, play }
 
 test "a frame that's behind becomes the newest, with no repeats counted" {
@@ -60,4 +61,26 @@ test "a replay can't be told from a restart, so an acknowledgement has it acted 
   var connection = live_connection()
   expect play(edit connection, "13@3 9@4 10@4 11@4 12@4 ack@4 13@4")
     == "acted wrong_sequence ok ok ok accepted acted: live"
+}
+
+test "a frame just past half a lap ahead is behind" {
+  var connection = live_connection()
+  expect play(edit connection, "141@3") == "wrong_sequence: wrong_sequence, gone back"
+  expect play(edit connection, "142@4") == "ok: wrong_sequence, gone back"
+}
+
+test "a later trip starts afresh" {
+  var connection = live_connection()
+  expect play(edit connection, "0,1,2,3@3")
+    == "wrong_sequence ok ok ok: wrong_sequence, ready, gone back"
+  expect play(edit connection, "ack@3") == "accepted: live"
+  expect play(edit connection, "poll@14") == ": timeout"
+}
+
+test "a counter of one bit is a toggle, which never goes back" {
+  var connection = Connection(Settings(Config(1, 0, 1), timeout: 10, run: 1, budget: 4))
+  expect play(edit connection, "1@0 ack@0") == "ok accepted: live"
+  expect play(edit connection, "0@1 0@2") == "acted repeated: live"
+  expect play(edit connection, "0@3") == "wrong_sequence: wrong_sequence"
+  expect play(edit connection, "1@4") == "ok: wrong_sequence, ready"
 }

@@ -10,6 +10,14 @@ test "start-up takes a clean run and then an acknowledgement" {
   expect play(edit connection, "ack@4 14@5 ack@5") == "accepted acted refused: live"
 }
 
+test "before any ok frame, neither a bad frame nor a long wait holds up start-up" {
+  var connection = new_connection()
+  expect play(edit connection, "256@0") == "wrong_sequence: start_up"
+  expect play(edit connection, "timeout=1@500") == "accepted: start_up"
+  expect play(edit connection, "10,11,12@1000") == "ok ok ok: start_up, ready"
+  expect play(edit connection, "ack@1001") == "accepted: live"
+}
+
 test "any gap or fault breaks a clean run while it's safe, and the first cause is kept" {
   (call, answer) = each(
     ("14@20", "ok+1: start_up"),

@@ -47,6 +47,13 @@ test "a change to 0 is refused, but still checks the time" {
   expect play(edit connection, "timeout=0@13") == "refused: timeout"
 }
 
+test "a refused change keeps readiness" {
+  var connection = ready_connection()
+  expect play(edit connection, "timeout=0@6") == "refused: start_up, ready"
+  expect connection.settings.timeout == 10
+  expect play(edit connection, "ack@6") == "accepted: live"
+}
+
 test "a change during start-up keeps the cause, the clean run and readiness" {
   var connection = new_connection()
   expect play(edit connection, "timeout=5@0") == "accepted: start_up"
