@@ -1,5 +1,5 @@
 #!/bin/sh
-# Builds the controllers in tests/ as programs that import the package, optimized for each vector
+# Builds the comparisons in tests/ as programs that import the package, optimized for each vector
 # width, and runs them. On a processor with no AVX-512, both builds run the same code.
 set -eu
 
@@ -11,19 +11,19 @@ cd "$program"
 stet new . tool empty
 stet add "$package" plant/seqguard
 
-# Takes a controller's name, and how many frames it should compare.
-check_controller() {
+# Takes a comparison's name, and how many frames it should compare.
+run_comparison() {
   sed 's|^import seqguard|import plant/seqguard|' "$package/tests/$1.stet" > src/main.stet
   stet prove
 
   for flags in "" --no-avx512; do
-    stet build $flags -o controller
-    test "$(./controller)" = "$2 frames agree"
+    stet build $flags -o comparison
+    test "$(./comparison)" = "$2 frames agree"
   done
 }
 
-check_controller controller 28832000
-check_controller supervised_controller 23014400
+run_comparison optimized_receiver 28832000
+run_comparison optimized_connection 23014400
 
 # Optimizing mustn't drop the test of a batch's room. The call is on line 6.
 cat > src/main.stet <<'END'

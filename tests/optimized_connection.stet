@@ -1,5 +1,5 @@
-// The second program that test/controller.sh builds outside this package. It compares a supervised
-// connection's optimized short path with its full state machine.
+// Compares a supervised connection's optimized short path with its full state machine.
+// test/optimized.sh builds it outside this package.
 import random
 import seqguard { Config, Connection, Decision, Settings }
 

@@ -1,5 +1,5 @@
-// The program that test/controller.sh builds outside this package. Tests run vector code a lane at
-// a time, so this is where the processor's real vector instructions meet the full state machine.
+// Compares a plain receiver's optimized short path with its full state machine. Tests run vector
+// code a lane at a time, so test/optimized.sh builds this to try the processor's real instructions.
 import random
 import seqguard { Config, Outcome, Receiver }
 
