@@ -3,7 +3,7 @@
 
 pub module
 
-part short_path, faults, lemmas, supervised, supervised_short_path
+part short_path, out_of_order, lemmas, supervised, supervised_short_path
 
 // A panic would stop a controller in the middle of its cycle.
 must not panic

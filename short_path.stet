@@ -50,11 +50,11 @@ pub simd fn Receiver.classify_batch(edit self, counters: [u64], edit outcomes: [
   if counters.size <= window_size {
     @classify_window(counters, edit outcomes)
   } else {
-    @classify_windows(counters, edit outcomes)
+    @classify_long_batch(counters, edit outcomes)
   }
 }
 
-simd fn Receiver.classify_windows(edit self, counters: [u64], edit outcomes: [Outcome]) {
+simd fn Receiver.classify_long_batch(edit self, counters: [u64], edit outcomes: [Outcome]) {
   require outcomes.size == counters.size
   claim self == (old self).state_after(counters, counters.size)
   claim every i in 0..counters.size { outcomes[i] == (old self).outcome_at(counters, i) }

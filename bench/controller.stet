@@ -8,12 +8,12 @@ const largest_batch = 64
 const widths = [4, 8, 16, 32]
 
 // The far end of a connection. `newest` is the counter of the newest frame that it has sent.
-type Sender { largest_counter: u64, fault_percent: Int, is_batched: Bool, newest: u64 = 0 }
+type Sender { largest_counter: u64, noise_percent: Int, is_batched: Bool, newest: u64 = 0 }
 
-// A fault is a repeat, a late frame or a gap, with equal chances. Half of the gaps are tolerated.
+// Noise is a repeat, a late frame or a gap, with equal chances. Half of the gaps are tolerated.
 fn Sender.send(edit self, edit rng: random.Rng) -> u64 {
   var step: u64 = 1
-  if rng.below(100) < @fault_percent {
+  if rng.below(100) < @noise_percent {
     match rng.below(3) {
       0 => step = 0
       1 => return (@newest -% u64(rng.between(1, 3))) & @largest_counter
@@ -75,8 +75,8 @@ fn main() {
     // Every width comes both singly and in batches, and so does the noise.
     config = Config(width: widths[index / 2 % 4], tolerance: 2, max_repeats: 1)
     is_batched = index % 2 == 1
-    fault_percent = if index % 16 == index / 16 % 16 { 50 } else { 1 }
-    senders.push(Sender { largest_counter: config.largest_counter, fault_percent, is_batched })
+    noise_percent = if index % 16 == index / 16 % 16 { 50 } else { 1 }
+    senders.push(Sender { largest_counter: config.largest_counter, noise_percent, is_batched })
     connections.push(Connection { receiver: Receiver(config), is_batched })
   }
 

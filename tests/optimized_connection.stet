@@ -40,20 +40,20 @@ fn cycle(
       == if next_timeout == 0 { reference.settings.timeout } else { next_timeout }
 }
 
-// About `fault_percent` in 100 of these are repeated, behind, after a gap or have a bit flipped.
+// About `noise_percent` in 100 of these are repeated, behind, after a gap or have a bit flipped.
 fn traffic(
   config: Config,
   edit newest: u64,
   size: Size,
-  fault_percent: Int,
+  noise_percent: Int,
   edit rng: random.Rng,
 ) -> List<u64> {
   var counters = List<u64>()
   for _ in 0..size {
-    is_faulty = rng.below(100) < fault_percent
-    jump = if is_faulty { [0, config.largest_counter, 2, 3][rng.below(4)] } else { 1 }
+    is_noise = rng.below(100) < noise_percent
+    jump = if is_noise { [0, config.largest_counter, 2, 3][rng.below(4)] } else { 1 }
     newest = (newest +% jump) & config.largest_counter
-    flipped = if is_faulty and rng.below(4) == 0 { u64(1) << rng.below(64) } else { 0 }
+    flipped = if is_noise and rng.below(4) == 0 { u64(1) << rng.below(64) } else { 0 }
     counters.push(newest ^ flipped)
   }
 
@@ -63,7 +63,7 @@ fn traffic(
 fn main() -> u8 {
   var rng = random.new(1), frames = 0, acted_on = 0
   for width in 1..=64 {
-    for fault_percent in [0, 1, 10, 100] {
+    for noise_percent in [0, 1, 10, 100] {
       config = Config(width, (u64(1) << (width - 1)) / 3, u64(width % 3))
       settings = Settings(config, timeout: 10, run: u64(width * 2), budget: u64(width % 5))
       var batched = Connection(settings), stepped = Connection(settings)
@@ -71,12 +71,12 @@ fn main() -> u8 {
       for size in List.filled_by(200, at => at) + [70_000] {
         // Now and then the clock goes back, or the timeout passes.
         now = now + u64(rng.below(13)) - 1
-        counters = traffic(config, edit newest, size, fault_percent, edit rng)
+        counters = traffic(config, edit newest, size, noise_percent, edit rng)
         var decisions =
           List.filled(size, Decision { verdict: :repeated, should_act: true, missing: 99 })
         next_timeout = [u64(10), 0, 8, 12][size % 4]
         if not cycle(edit batched, edit stepped, counters, now, next_timeout, edit decisions) {
-          Log.line("width {width}, {fault_percent}% faults: a batch of {size} differs")
+          Log.line("width {width}, {noise_percent}% noise: a batch of {size} differs")
           return 1
         }
 

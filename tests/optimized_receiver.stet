@@ -26,14 +26,14 @@ fn cycle(
   batched == reference and stepped == reference
 }
 
-// The counters that `start` gets next, of which about `fault_percent` in 100 are out of order.
-fn traffic(start: Receiver, size: Size, fault_percent: Int, edit rng: random.Rng) -> List<u64> {
+// The counters that `start` gets next, of which about `noise_percent` in 100 are out of order.
+fn traffic(start: Receiver, size: Size, noise_percent: Int, edit rng: random.Rng) -> List<u64> {
   var receiver = copy start, counters = List<u64>()
   largest = start.config.largest_counter
   for _ in 0..size {
     var counter = receiver.expected
-    if rng.below(100) < fault_percent {
-      // A fault lands on or beside a repeat, the tolerance or half a lap, or has one bit flipped.
+    if rng.below(100) < noise_percent {
+      // Noise lands on or beside a repeat, the tolerance or half a lap, or has one bit flipped.
       edge = [largest, start.config.tolerance, largest / 2][rng.below(3)]
       jumped = (counter +% edge +% u64(rng.below(3)) -% 1) & largest
       counter = if rng.below(4) == 0 { counter ^ (u64(1) << rng.below(64)) } else { jumped }
@@ -49,14 +49,14 @@ fn traffic(start: Receiver, size: Size, fault_percent: Int, edit rng: random.Rng
 fn main() -> u8 {
   var rng = random.new(1), frames = 0
   for width in 1..=64 {
-    for fault_percent in [0, 1, 10, 50, 100] {
+    for noise_percent in [0, 1, 10, 50, 100] {
       config = Config(width, (u64(1) << (width - 1)) / 3, u64(width % 3))
       var batched = Receiver(config), stepped = Receiver(config)
       for size in List.filled_by(200, at => at + 1) + [70_000] {
-        counters = traffic(batched, size, fault_percent, edit rng)
+        counters = traffic(batched, size, noise_percent, edit rng)
         var outcomes = List.filled(size, Outcome { verdict: :repeated, missing: 99 })
         if not cycle(edit batched, edit stepped, counters, edit outcomes) {
-          Log.line("width {width}, {fault_percent}% faults: a batch of {size} differs")
+          Log.line("width {width}, {noise_percent}% noise: a batch of {size} differs")
           return 1
         }
 

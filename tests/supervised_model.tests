@@ -76,10 +76,10 @@ fn Supervisor.classify(edit self, counter: i128, now: i128) -> Decision {
 }
 
 // The next counter, which is sometimes at the edge of one of the rules.
-fn Supervisor.any_counter(self, fault_percent: Int) -> u64 {
+fn Supervisor.any_counter(self, edge_percent: Int) -> u64 {
   (lap, tolerance) = (@plain.lap(), @plain.tolerance)
   var jump: i128 = 1
-  if Sim.below(100) < fault_percent {
+  if Sim.below(100) < edge_percent {
     if Sim.below(10) == 0 { return u64(min(lap + Sim.below(3), most)) }
     edges = [0, 2, tolerance + 1, min(max(@budget - @missing, 0), tolerance) + 1, lap / 2]
     jump = sim.one_of(edges) + Sim.below(3) - 1
@@ -89,10 +89,10 @@ fn Supervisor.any_counter(self, fault_percent: Int) -> u64 {
 }
 
 // The next call's time, which is sometimes at the edge of the timeout, or has gone back.
-fn Supervisor.any_time(self, fault_percent: Int) -> u64 {
+fn Supervisor.any_time(self, edge_percent: Int) -> u64 {
   time = @time else 0
   edges = [(@ok_time else 0) + @timeout, time, 0, most]
-  now = if Sim.below(100) < fault_percent {
+  now = if Sim.below(100) < edge_percent {
     sim.one_of(edges) + Sim.below(3) - 1
   } else {
     time + Sim.below(2)
@@ -108,8 +108,8 @@ fn Supervisor.any_timeout(self, now: i128) -> u64 {
 }
 
 // Makes one call of any kind on both. Frames take the short path or the full state machine.
-fn check_call(edit connection: Connection, edit model: Supervisor, fault_percent: Int) {
-  (now, is_in_full) = (model.any_time(fault_percent), Sim.below(4) == 0)
+fn check_call(edit connection: Connection, edit model: Supervisor, edge_percent: Int) {
+  (now, is_in_full) = (model.any_time(edge_percent), Sim.below(4) == 0)
   match Sim.below(9) {
     0 => {
       connection.poll(now)
@@ -119,7 +119,7 @@ fn check_call(edit connection: Connection, edit model: Supervisor, fault_percent
     3 => {
       var counters = List<u64>(), wanted = List<Decision>()
       for _ in 0..Sim.below(sim.one_of([4, 150])) {
-        counter = model.any_counter(fault_percent)
+        counter = model.any_counter(edge_percent)
         counters.push(counter)
         wanted.push(model.classify(counter, now))
       }
@@ -140,7 +140,7 @@ fn check_call(edit connection: Connection, edit model: Supervisor, fault_percent
         == model.change_timeout(timeout, now)
     }
     else => {
-      counter = model.any_counter(fault_percent)
+      counter = model.any_counter(edge_percent)
       decision = if is_in_full {
         connection.classify_in_full(counter, now)
       } else {
@@ -182,7 +182,7 @@ test "any mix of calls gets the model's answers and states" (
   settings = Settings(config, u64(model.timeout), u64(model.run), u64(model.budget))
   var connection = Connection(settings)
   for _ in 0..8 {
-    fault_percent = sim.one_of([0, 1, 10, 50])
-    for _ in 0..20 { check_call(edit connection, edit model, fault_percent) }
+    edge_percent = sim.one_of([0, 1, 10, 50])
+    for _ in 0..20 { check_call(edit connection, edit model, edge_percent) }
   }
 }

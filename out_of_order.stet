@@ -1,4 +1,4 @@
-// What the short path does with frames that aren't in order. Faults come at random, so the
+// What the short path does with frames that aren't in order. They come at random, so the
 // processor can't predict a branch on one, and this code takes as few of those as it can.
 
 part of seqguard
