@@ -146,5 +146,3 @@ inline fn Receiver.step(edit self, counter: u64) -> Outcome {
   @repeats = repeats + u64(repeats < allowed)
   Outcome { verdict, missing }
 }
-
-inline fn Config.counter_after(self, counter: u64) -> u64 { (counter +% 1) & @largest_counter }

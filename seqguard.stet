@@ -8,8 +8,8 @@ part short_path, out_of_order, lemmas, supervised, supervised_short_path
 // A panic would stop a controller in the middle of its cycle.
 must not panic
 
-// What an integrator sets for one connection. A lap is 2^width frames, after which the counter is
-// back where it was.
+// What an integrator sets for one sender's counter. A lap is 2^width frames, after which the
+// counter is back where it was.
 pub type Config {
   pub readonly width: Int,
   pub readonly tolerance: u64,    // The most frames that one gap may skip without counting as loss.
@@ -51,7 +51,8 @@ pub fn Config.new(width: Int, tolerance: u64, max_repeats: u64) -> Config fails 
   Config { width, tolerance, max_repeats, largest_counter }
 }
 
-// Only an ok frame should be acted on.
+// What a frame's counter means. With a plain Receiver, act only on an ok frame. With a Connection,
+// go by `should_act`, since a frame can be ok while it's safe.
 pub type Verdict =
   | ok              // It's new, and any gap before it is within the tolerance.
   | repeated        // It has the newest frame's counter, and that many repeats are tolerated.
@@ -61,8 +62,9 @@ pub type Verdict =
 // `missing` counts the frames that were skipped just before this one.
 pub data Outcome { verdict: Verdict, missing: u64 = 0 }
 
-// The state of one connection. It's a plain value, so it can be kept or copied without the heap.
-// A copy is separate, so classify on the original.
+// Follows one sender's counter, and only gives verdicts. A Connection adds supervision to it. It's
+// a plain value, so it can be kept or copied without the heap. A copy is separate, so classify on
+// the original.
 pub type Receiver {
   pub readonly config: Config,
   pub readonly has_started: Bool,  // Whether there has been a first frame to count from.
@@ -117,6 +119,9 @@ pub fn Receiver.classify_batch_in_full(edit self, counters: [u64], edit outcomes
 
   for at, counter in counters { outcomes[at] = @classify_in_full(counter) }
 }
+
+// The counter that's next in order after this one.
+inline fn Config.counter_after(self, counter: u64) -> u64 { (counter +% 1) & @largest_counter }
 
 // How many times a counter has to step forward, wrapping if need be, to get from `from` to `to`.
 fn Config.steps_between(self, from: u64, to: u64) -> u64 {

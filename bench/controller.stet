@@ -1,13 +1,14 @@
-// Times a controller that serves 1,024 connections in turn on every cycle. Half of them hand over
-// one frame, and the rest a batch. Each cycle's traffic is new, and making it isn't timed.
+// Times a controller that serves 1,024 stations in turn on every cycle, each with a plain receiver.
+// Half of them hand over one frame, and the rest a batch. Each cycle's traffic is new, and making
+// it isn't timed.
 import random
 import seqguard { Config, Outcome, Receiver }
 
-const connection_count = 1024
+const station_count = 1024
 const largest_batch = 64
 const widths = [4, 8, 16, 32]
 
-// The far end of a connection. `newest` is the counter of the newest frame that it has sent.
+// A station's sender. `newest` is the counter of the newest frame that it has sent.
 type Sender { largest_counter: u64, noise_percent: Int, is_batched: Bool, newest: u64 = 0 }
 
 // Noise is a repeat, a late frame or a gap, with equal chances. Half of the gaps are tolerated.
@@ -25,7 +26,7 @@ fn Sender.send(edit self, edit rng: random.Rng) -> u64 {
   @newest
 }
 
-// What arrived in one cycle: each connection's counters end to end, and how many it sent.
+// What arrived in one cycle: each station's counters end to end, and how many it sent.
 type Inbox { counters: List<u64> = [], sizes: List<Size> = [] }
 
 fn Inbox.refill(edit self, edit senders: [Sender], edit rng: random.Rng) {
@@ -38,7 +39,8 @@ fn Inbox.refill(edit self, edit senders: [Sender], edit rng: random.Rng) {
   }
 }
 
-type Connection { receiver: Receiver, is_batched: Bool }
+// What the controller keeps for each station.
+type Station { receiver: Receiver, is_batched: Bool }
 
 // The controller only adds up what it reads, so that its own work hides little of the package's.
 type Tally { verdict_codes: Int = 0, missing: u64 = 0 }
@@ -48,20 +50,15 @@ fn Tally.add(edit self, outcome: Outcome) {
   @missing += outcome.missing
 }
 
-fn serve(
-  edit connections: [Connection],
-  inbox: Inbox,
-  edit outcomes: [Outcome],
-  edit tally: Tally,
-) {
+fn serve(edit stations: [Station], inbox: Inbox, edit outcomes: [Outcome], edit tally: Tally) {
   var at: Size = 0
   for index, size in inbox.sizes {
-    edit connection = connections[index]
-    if connection.is_batched {
-      connection.receiver.classify_batch(inbox.counters[at..at + size], edit outcomes[..size])
+    edit station = stations[index]
+    if station.is_batched {
+      station.receiver.classify_batch(inbox.counters[at..at + size], edit outcomes[..size])
       for outcome in outcomes[..size] { tally.add(outcome) }
     } else {
-      tally.add(connection.receiver.classify(inbox.counters[at]))
+      tally.add(station.receiver.classify(inbox.counters[at]))
     }
 
     at += size
@@ -70,14 +67,14 @@ fn serve(
 
 fn main() {
   cycles = Env.args().first()?.to_int() else 50_000
-  var senders = List<Sender>(), connections = List<Connection>()
-  for index in 0..connection_count {
+  var senders = List<Sender>(), stations = List<Station>()
+  for index in 0..station_count {
     // Every width comes both singly and in batches, and so does the noise.
     config = Config(width: widths[index / 2 % 4], tolerance: 2, max_repeats: 1)
     is_batched = index % 2 == 1
     noise_percent = if index % 16 == index / 16 % 16 { 50 } else { 1 }
     senders.push(Sender { largest_counter: config.largest_counter, noise_percent, is_batched })
-    connections.push(Connection { receiver: Receiver(config), is_batched })
+    stations.push(Station { receiver: Receiver(config), is_batched })
   }
 
   var rng = random.new(1), inbox = Inbox {}, tally = Tally {}, frames = 0, busy = 0s
@@ -86,7 +83,7 @@ fn main() {
     inbox.refill(edit senders, edit rng)
     frames += inbox.counters.size
     start = Clock.monotonic()
-    serve(edit connections, inbox, edit outcomes, edit tally)
+    serve(edit stations, inbox, edit outcomes, edit tally)
     busy += Clock.monotonic() - start
   }
 
