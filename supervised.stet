@@ -163,10 +163,7 @@ pub fn Connection.classify_in_full(edit self, counter: u64, now: u64) -> Decisio
     }
     :repeated => {}
     :lost => @trip(:lost)
-    :wrong_sequence => {
-      @trip(:wrong_sequence)
-      if @receiver.follow_sender_back(counter) { @has_gone_back = true }
-    }
+    :wrong_sequence => @handle_wrong_sequence(counter)
   }
 
   Decision { verdict, missing, should_act: verdict is :ok and @is_live() }
@@ -216,13 +213,15 @@ fn Connection.count_gap(edit self, missing: u64) {
   }
 }
 
-// Makes a wrong-sequence frame the newest if it's behind, and says whether it was. It isn't if it's
-// oversized or is one repeat too many. Old frames can then be ok again, so this is only for a
-// connection that has tripped.
-fn Receiver.follow_sender_back(edit self, counter: u64) -> Bool {
-  next = @config.counter_after(counter)
-  if counter > @config.largest_counter or next == @expected { return false }
-  @expected = next
-  @repeats = 0
-  true
+// Trips the connection, and follows the sender back if the frame is behind. Old frames can then be
+// ok again, so it never follows without tripping.
+fn Connection.handle_wrong_sequence(edit self, counter: u64) {
+  @trip(:wrong_sequence)
+
+  // A wrong-sequence frame is behind, unless it's oversized or is one repeat too many.
+  next = @receiver.config.counter_after(counter)
+  if counter > @receiver.config.largest_counter or next == @receiver.expected { return }
+  @receiver.expected = next
+  @receiver.repeats = 0
+  @has_gone_back = true
 }
