@@ -3,7 +3,10 @@
 
 pub module
 
-part short_path, out_of_order, lemmas, supervised, supervised_short_path
+part short_path, out_of_order, supervised, supervised_short_path
+
+// These hold no code, only the facts that the short paths' proofs rest on.
+part proofs/lemmas/bits, proofs/lemmas/runs, proofs/lemmas/supervised_runs
 
 // A panic would stop a controller in the middle of its cycle.
 must not panic
@@ -118,6 +121,25 @@ pub fn Receiver.classify_batch_in_full(edit self, counters: [u64], edit outcomes
   claim terminates
 
   for at, counter in counters { outcomes[at] = @classify_in_full(counter) }
+}
+
+// The receiver once the full state machine has had the first `frames` of a batch.
+internal spec fn Receiver.state_after(self, counters: [u64], frames: Int) -> Receiver {
+  require 0 <= frames <= counters.size
+  decreases frames
+
+  if frames == 0 { return self }
+  var receiver = @state_after(counters, frames - 1)
+  _ = receiver.classify_in_full(counters[frames - 1])
+  receiver
+}
+
+// What the full state machine says of one frame of a batch.
+internal spec fn Receiver.outcome_at(self, counters: [u64], at: Int) -> Outcome {
+  require 0 <= at < counters.size
+
+  var receiver = @state_after(counters, at)
+  receiver.classify_in_full(counters[at])
 }
 
 // The counter that's next in order after this one.

@@ -193,6 +193,37 @@ pub fn Connection.classify_batch_in_full(
   for at, counter in counters { decisions[at] = @classify_in_full(counter, now) }
 }
 
+// The connection once the full state machine has had the first `frames` of a batch.
+internal spec fn Connection.state_after(
+  self,
+  counters: [u64],
+  now: u64,
+  frames: Int,
+) -> Connection {
+  require 0 <= frames <= counters.size
+  decreases frames
+
+  if frames == 0 { return self }
+  var connection = @state_after(counters, now, frames - 1)
+  _ = connection.classify_in_full(counters[frames - 1], now)
+  connection
+}
+
+// What that machine decides for one frame of a batch.
+internal spec fn Connection.decision_at(self, counters: [u64], now: u64, at: Int) -> Decision {
+  require 0 <= at < counters.size
+
+  var connection = @state_after(counters, now, at)
+  connection.classify_in_full(counters[at], now)
+}
+
+// The connection once it has had an empty batch.
+internal spec fn Connection.after_poll(self, now: u64) -> Connection {
+  var connection = self
+  connection.poll(now)
+  connection
+}
+
 inline fn Connection.trip(edit self, cause: Cause) {
   if @is_live() { @cause = cause }
   @clean_frames = 0
