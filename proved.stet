@@ -1,88 +1,9 @@
-// This file is only here for its proofs, and the package's users can't import it. It states the
-// rules from the plant's side: the sender numbers its frames 0, 1, 2 and so on without wrapping,
-// and the receiver only sees what's left of each number after whole laps are taken off.
+// The root of the proofs of the rules, for a plain receiver and for a supervised connection. Like
+// everything in proofs/, it's only here to be proved, and the package's users can't import it.
 import ./seqguard {
   Cause, Config, Connection, Decision, Outcome, Receiver, Settings, slice_agrees, successor_wraps,
 }
 
-part streams, histories, harms
-
-// It's wider than any counter, or a 64-bit counter would never wrap in these proofs.
-pub type Frame = i128 where it >= 0
-
-spec fn lap(receiver: Receiver) -> Int { 1 << receiver.config.width }
-
-// Whether the receiver is counting from the frame with this number.
-spec fn is_at(receiver: Receiver, frame: Int) -> Bool {
-  receiver.has_started and receiver.expected == (frame + 1) % lap(receiver)
-}
-
-pub fn first_frame(edit receiver: Receiver, frame: Frame, counter: u64) -> Outcome {
-  proved require not receiver.has_started and counter == frame % lap(receiver)
-  claim result == Outcome { verdict: :ok, missing: 0 } and is_at(receiver, frame)
-  claim receiver.repeats == 0 and receiver.config == old receiver.config
-
-  receiver.classify(counter)
-}
-
-// A frame in order is ok, a gap is counted exactly, and it's lost just when it's past the
-// tolerance.
-pub fn newer_frame(edit receiver: Receiver, newest: Frame, frame: Frame, counter: u64) -> Outcome {
-  proved require is_at(receiver, newest) and counter == frame % lap(receiver)
-  proved require newest < frame <= newest + lap(receiver) / 2
-  claim result.missing == frame - newest - 1 and is_at(receiver, frame)
-  claim result.verdict == if frame - newest - 1 <= receiver.config.tolerance { :ok } else { :lost }
-  claim receiver.repeats == 0 and receiver.config == old receiver.config
-
-  receiver.classify(counter)
-}
-
-// A late frame is never acted on, and can't make the ones after it look new.
-pub fn late_frame(edit receiver: Receiver, newest: Frame, frame: Frame, counter: u64) -> Outcome {
-  proved require is_at(receiver, newest) and counter == frame % lap(receiver)
-  proved require newest - lap(receiver) / 2 < frame < newest
-  claim result == Outcome { verdict: :wrong_sequence, missing: 0 } and receiver == old receiver
-
-  receiver.classify(counter)
-}
-
-// Nor is a second copy of the newest frame.
-pub fn same_frame(edit receiver: Receiver, newest: Frame, counter: u64) -> Outcome {
-  proved require is_at(receiver, newest) and counter == newest % lap(receiver)
-  claim result.missing == 0 and is_at(receiver, newest)
-  claim result.verdict
-    == if old receiver.repeats < receiver.config.max_repeats { :repeated } else { :wrong_sequence }
-
-  claim if result.verdict is :repeated {
-    receiver.repeats == old receiver.repeats + 1 and receiver.config == old receiver.config
-  } else {
-    receiver == old receiver
-  }
-
-  receiver.classify(counter)
-}
-
-pub fn oversized_counter(edit receiver: Receiver, counter: u64) -> Outcome {
-  proved require counter >= lap(receiver)
-  claim result == Outcome { verdict: :wrong_sequence, missing: 0 } and receiver == old receiver
-
-  receiver.classify(counter)
-}
-
-// Counts the repeated verdicts since the last new frame. Whatever arrives, and whatever is mixed in
-// with the repeats, the receiver's own count is right and stays within the limit.
-pub fn repeats_since_new_frame(edit receiver: Receiver, counters: [u64]) -> Size {
-  proved require receiver.repeats == 0
-  claim result == receiver.repeats and result <= (old receiver).config.max_repeats
-
-  var repeats: Size = 0
-  for counter in counters {
-    match receiver.classify(counter).verdict {
-      :ok | :lost => repeats = 0
-      :repeated => repeats += 1
-      :wrong_sequence => {}
-    }
-  }
-
-  repeats
-}
+part proofs/numbering
+part proofs/receiver/frames, proofs/receiver/streams
+part proofs/connection/histories, proofs/connection/harms

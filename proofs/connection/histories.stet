@@ -262,10 +262,3 @@ proof fn gone_back_step(history: History, at: Int) {
     successor_wraps(before.receiver.config, counter)
   }
 }
-
-// Whether a counter fits the width, and is more than half a lap past the newest frame's.
-spec fn is_behind(receiver: Receiver, counter: u64) -> Bool {
-  receiver.has_started
-    and counter < lap(receiver)
-    and (counter + 1 + lap(receiver) - receiver.expected) % lap(receiver) > lap(receiver) / 2
-}

@@ -14,13 +14,12 @@ spec fn newest_of(frames: [Frame], count: Int) -> Int {
   if count == 1 { frames[0] } else { max(newest_of(frames, count - 1), frames[count - 1]) }
 }
 
-// All that's assumed of a stream: each frame is less than half a lap behind the newest one so far,
-// or at most half a lap ahead of it. No wrapping counter could tell more.
+// All that's assumed of a stream is the half-lap limit.
 spec fn is_stream(frames: [Frame], counters: [u64], lap: Int) -> Bool {
   lap > 0
     and counters.size == frames.size
     and (every i in 0..frames.size { counters[i] == frames[i] % lap })
-    and every i in 1..frames.size { -(lap / 2) < frames[i] - newest_of(frames, i) <= lap / 2 }
+    and every i in 1..frames.size { is_within_half_lap(frames[i], newest_of(frames, i), lap) }
 }
 
 // The assumption can be met. This stream has a repeat, a gap across the wrap, a late frame and a

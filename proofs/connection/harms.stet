@@ -128,7 +128,7 @@ spec fn History.has_stream(self, frames: [Frame], first: Int, to: Int) -> Bool {
   0 <= first < to <= @events.size and frames.size == @events.size and every i in first..to {
     if @events[i].request is :frame(counter) {
       counter == frames[i] % lap
-        and (i == first or -(lap / 2) < frames[i] - @newest_since(frames, first, i) <= lap / 2)
+        and (i == first or is_within_half_lap(frames[i], @newest_since(frames, first, i), lap))
     }
   }
 }
@@ -309,7 +309,7 @@ proof fn receiver_follows_until_gone_back(history: History, frames: [Frame], fir
 proof fn frame_goes_forward(receiver: Receiver, newest: Int, frame: Int, counter: u64) {
   require newest >= 0 and frame >= 0 and is_at(receiver, newest)
   require counter == frame % lap(receiver) and not is_behind(receiver, counter)
-  require -(lap(receiver) / 2) < frame - newest <= lap(receiver) / 2
+  require is_within_half_lap(frame, newest, lap(receiver))
 
   claim frame >= newest and is_at(receiver.state_after([counter], 1), frame)
   claim frame > newest or receiver.outcome_at([counter], 0).verdict is not :ok
