@@ -64,11 +64,6 @@ pub proof fn ready_means_accepted(history: History, at: Int) {
   claim connection.is_ready() == accepts_acknowledgement(connection, history.events[at].now)
 }
 
-spec fn accepts_acknowledgement(before: Connection, now: u64) -> Bool {
-  var connection = before
-  connection.acknowledge(now) is :accepted
-}
-
 // Exactly which frames a live connection lets by, whoever sent them and whenever. A restart or a
 // replay goes unseen for as long as its frames are among these.
 pub proof fn only_fitting_frames_go_unseen(history: History, at: Int, counter: u64) {
@@ -185,30 +180,19 @@ spec fn History.after_no_changes(self, count: Int) -> Connection {
   decreases count
 
   if count == 0 { return Connection(@settings) }
-  var connection = @after_no_changes(count - 1)
-  Event { request, now } = @events[count - 1]
-  match request {
-    :frame(counter) => _ = connection.classify(counter, now)
-    :poll => connection.poll(now)
-    :acknowledge => _ = connection.acknowledge(now)
-    :change_timeout(_) => {}
-  }
-
-  connection
-}
-
-spec fn outcome_of(before: Connection, counter: u64, now: u64) -> Outcome {
-  var connection = before
-  decision = connection.classify(counter, now)
-  Outcome { verdict: decision.verdict, missing: decision.missing }
+  before = @after_no_changes(count - 1)
+  event = @events[count - 1]
+  if event.request is :change_timeout(_) { before } else { after_call(before, event) }
 }
 
 // Any frame gets the verdict and missing count that it would if the timeout had never been changed.
 pub proof fn changes_alter_no_outcome(history: History, count: Int, counter: u64, now: u64) {
+  spec changed = decision_for(history.after(count), counter, now)
+  spec unchanged = decision_for(history.after_no_changes(count), counter, now)
+
   require 0 <= count <= history.events.size
 
-  claim outcome_of(history.after(count), counter, now)
-    == outcome_of(history.after_no_changes(count), counter, now)
+  claim changed.verdict == unchanged.verdict and changed.missing == unchanged.missing
 
   changes_leave_receiver(history, count)
 }

@@ -10,22 +10,35 @@ pub data Event { request: Request, now: u64 }
 // `settings` are the ones that the connection was made with.
 pub data History { settings: Settings, events: List<Event> }
 
+// These three make a real call on a copy of a connection.
+spec fn after_call(before: Connection, event: Event) -> Connection {
+  var connection = before
+  match event.request {
+    :frame(counter) => _ = connection.classify(counter, event.now)
+    :poll => connection.poll(event.now)
+    :acknowledge => _ = connection.acknowledge(event.now)
+    :change_timeout(timeout) => _ = connection.change_timeout(timeout, event.now)
+  }
+
+  connection
+}
+
+spec fn decision_for(before: Connection, counter: u64, now: u64) -> Decision {
+  var connection = before
+  connection.classify(counter, now)
+}
+
+spec fn accepts_acknowledgement(before: Connection, now: u64) -> Bool {
+  var connection = before
+  connection.acknowledge(now) is :accepted
+}
+
 // The real connection, once it has had the first `count` calls.
 spec fn History.after(self, count: Int) -> Connection {
   require 0 <= count <= @events.size
   decreases count
 
-  if count == 0 { return Connection(@settings) }
-  var connection = @after(count - 1)
-  Event { request, now } = @events[count - 1]
-  match request {
-    :frame(counter) => _ = connection.classify(counter, now)
-    :poll => connection.poll(now)
-    :acknowledge => _ = connection.acknowledge(now)
-    :change_timeout(timeout) => _ = connection.change_timeout(timeout, now)
-  }
-
-  connection
+  if count == 0 { Connection(@settings) } else { after_call(@after(count - 1), @events[count - 1]) }
 }
 
 // What it answered, if the call was a frame.
@@ -33,16 +46,14 @@ spec fn History.decision(self, at: Int) -> Decision? {
   require 0 <= at < @events.size
 
   :frame(counter) = @events[at].request else return none
-  var connection = @after(at)
-  connection.classify(counter, @events[at].now)
+  decision_for(@after(at), counter, @events[at].now)
 }
 
+// Whether the call was an acknowledgement that it accepted.
 spec fn History.is_accepted(self, at: Int) -> Bool {
   require 0 <= at < @events.size
 
-  var connection = @after(at)
-  answer = connection.acknowledge(@events[at].now)
-  @events[at].request is :acknowledge and answer is :accepted
+  @events[at].request is :acknowledge and accepts_acknowledgement(@after(at), @events[at].now)
 }
 
 spec fn History.is_ok(self, at: Int) -> Bool {

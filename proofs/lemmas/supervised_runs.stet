@@ -9,25 +9,20 @@ spec fn Connection.after_accepting(self, frames: u64, now: u64) -> Connection {
   connection
 }
 
-// The connection once the full state machine has had one frame, and what it decides.
-spec fn Connection.after_frame(self, counter: u64, now: u64) -> (Connection, Decision) {
-  var connection = self
-  decision = connection.classify_in_full(counter, now)
-  (connection, decision)
-}
-
 // Only the first frame of a run that's in order can find a fault, since they all have one time.
 proof fn one_more_is_accepted(start: Connection, frames: u64, now: u64) {
   spec before = if frames == 0 { start } else { start.after_accepting(frames, now) }
   spec after = start.after_accepting(frames + 1, now)
+  spec counter = start.receiver.expected_after(frames)
 
   require frames < u64.max_value()
 
-  claim before.after_frame(start.receiver.expected_after(frames), now)
-    == (after, Decision { verdict: :ok, should_act: after.is_live() })
+  claim before.state_after([counter], now, 1) == after
+  claim before.decision_at([counter], now, 0)
+    == Decision { verdict: :ok, should_act: after.is_live() }
 
   mask_wraps(start.receiver.config, start.receiver.expected, frames)
-  successor_wraps(start.receiver.config, start.receiver.expected_after(frames))
+  successor_wraps(start.receiver.config, counter)
   prove start.receiver.expected_after(0) == start.receiver.expected
 }
 
