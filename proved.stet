@@ -6,4 +6,4 @@ import ./seqguard {
 
 part proofs/numbering
 part proofs/receiver/frames, proofs/receiver/streams
-part proofs/connection/histories, proofs/connection/harms
+part proofs/connection/histories, proofs/connection/harms, proofs/connection/replays

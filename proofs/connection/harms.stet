@@ -105,75 +105,6 @@ pub proof fn long_silence_needs_recovery(history: History, first: Int, at: Int) 
   acting_needs_recovery(history, at)
 }
 
-// The highest of the sender's numbers among the frames in `first..to`. `frames` has a number for
-// each call, which means nothing unless that call is a frame.
-spec fn History.newest_since(self, frames: [Frame], first: Int, to: Int) -> Int {
-  require 0 <= first < to <= @events.size and frames.size == @events.size
-  decreases to
-  claim result >= frames[first]
-
-  if to == first + 1 { return frames[first] }
-  newest = @newest_since(frames, first, to - 1)
-  if @events[to - 1].request is :frame(_) { max(newest, frames[to - 1]) } else { newest }
-}
-
-// `is_stream`'s assumption, for just the calls in `first..to`. Anything may have come before them.
-spec fn History.has_stream(self, frames: [Frame], first: Int, to: Int) -> Bool {
-  lap = 1 << @settings.config.width
-  0 <= first < to <= @events.size and frames.size == @events.size and every i in first..to {
-    if @events[i].request is :frame(counter) {
-      counter == frames[i] % lap
-        and (i == first or is_within_half_lap(frames[i], @newest_since(frames, first, i), lap))
-    }
-  }
-}
-
-// While a connection stays live, the frames acted on only go forward, so none is acted on twice.
-pub proof fn acting_goes_forward(history: History, frames: [Frame], first: Int, second: Int) {
-  require first < second and history.is_acted_on(first) and history.is_acted_on(second)
-  require every count in first + 1..second + 1 { history.after(count).is_live() }
-  require history.has_stream(frames, first, second + 1)
-  claim frames[first] < frames[second]
-
-  replay_is_never_hidden(history, frames, first, second)
-}
-
-// Those assumptions can be met. Here the two frames that are acted on have a repeat, a poll and a
-// gap across the wrap between them.
-pub proof fn live_stream_is_covered(history: History) {
-  spec config = history.settings.config
-
-  require config.width == 4 and config.tolerance == 1 and config.max_repeats == 1
-  require history.settings.run == 1 and history.settings.budget == 1
-  require history.events == [
-    Event { request: :frame(14), now: 0 },
-    Event { request: :acknowledge, now: 0 },
-    Event { request: :frame(15), now: 1 },
-    Event { request: :frame(15), now: 1 },
-    Event { request: :poll, now: 2 },
-    Event { request: :frame(1), now: 2 },
-  ]
-
-  claim history.is_acted_on(2) and history.is_acted_on(5)
-  claim every count in 3..7 { history.after(count).is_live() }
-  claim history.has_stream([14, 0, 15, 15, 0, 17], 2, 6)
-}
-
-// No replay is hidden from the operator. Across any faults and recoveries, the frames acted on only
-// go forward, unless a connection that read as gone back was acknowledged in between.
-pub proof fn replay_is_never_hidden(history: History, frames: [Frame], first: Int, second: Int) {
-  require first < second and history.is_acted_on(first) and history.is_acted_on(second)
-  require every at in first..second {
-    if history.is_accepted(at) { not history.after(at).has_gone_back }
-  }
-
-  require history.has_stream(frames, first, second + 1)
-  claim frames[first] < frames[second]
-
-  gone_back_follows_rules(history, second + 1)
-  receiver_follows_until_gone_back(history, frames, first, second + 1)
-}
-
 // A connection that has had the first `count` calls, apart from those that change the timeout.
 spec fn History.after_no_changes(self, count: Int) -> Connection {
   require 0 <= count <= @events.size
@@ -260,43 +191,6 @@ proof fn live_is_under_way(history: History, count: Int) {
     live_is_under_way(history, count - 1)
     state_follows_rules(history, count - 1)
   }
-}
-
-proof fn receiver_follows_until_gone_back(history: History, frames: [Frame], first: Int, to: Int) {
-  spec connection = history.after(to)
-
-  require history.has_stream(frames, first, to) and history.is_ok(first)
-  require every at in first..to {
-    if history.is_accepted(at) { not history.after(at).has_gone_back }
-  }
-
-  decreases to
-
-  claim connection.has_gone_back
-    or is_at(connection.receiver, history.newest_since(frames, first, to))
-  claim if to > first + 1 and history.is_ok(to - 1) and not connection.has_gone_back {
-    frames[to - 1] > history.newest_since(frames, first, to - 1)
-  }
-
-  connection_follows(history, to - 1)
-  gone_back_step(history, to - 1)
-  if to > first + 1 {
-    receiver_follows_until_gone_back(history, frames, first, to - 1)
-    if history.events[to - 1].request is :frame(counter) and not connection.has_gone_back {
-      newest = history.newest_since(frames, first, to - 1)
-      frame_goes_forward(history.after(to - 1).receiver, newest, frames[to - 1], counter)
-    }
-  }
-}
-
-// A frame that isn't behind leaves the receiver at the newest one, and is only ok if it's newer.
-proof fn frame_goes_forward(receiver: Receiver, newest: Int, frame: Int, counter: u64) {
-  require newest >= 0 and frame >= 0 and is_at(receiver, newest)
-  require counter == frame % lap(receiver) and not is_behind(receiver, counter)
-  require is_within_half_lap(frame, newest, lap(receiver))
-
-  claim frame >= newest and is_at(receiver.state_after([counter], 1), frame)
-  claim frame > newest or receiver.outcome_at([counter], 0).verdict is not :ok
 }
 
 proof fn changes_leave_receiver(history: History, count: Int) {

@@ -226,50 +226,3 @@ pub proof fn only_frames_move_receiver(history: History, at: Int) {
   claim history.events[at].request is :frame(_)
     or history.after(at + 1).receiver == history.after(at).receiver
 }
-
-spec fn History.is_frame_behind(self, at: Int) -> Bool {
-  0 <= at < @events.size
-    and @events[at].request is :frame(counter)
-    and is_behind(@after(at).receiver, counter)
-}
-
-// The most calls, up to `count`, after which it was live. It's 0 if it never was.
-spec fn History.last_live(self, count: Int) -> Int {
-  require 0 <= count <= @events.size
-  decreases count
-  claim 0 <= result <= count and (result == 0 or @after(result).is_live())
-  claim every i in result + 1..count + 1 { not @after(i).is_live() }
-
-  if count == 0 or @after(count).is_live() { count } else { @last_live(count - 1) }
-}
-
-// It reads as gone back exactly when a frame has been behind since it was last live, or since
-// start-up. So it never does while it's live.
-pub proof fn gone_back_follows_rules(history: History, count: Int) {
-  require 0 <= count <= history.events.size
-  decreases count
-
-  claim history.after(count).has_gone_back
-    == any at in history.last_live(count)..count { history.is_frame_behind(at) }
-
-  if count > 0 {
-    gone_back_follows_rules(history, count - 1)
-    gone_back_step(history, count - 1)
-    state_follows_rules(history, count - 1)
-  }
-}
-
-proof fn gone_back_step(history: History, at: Int) {
-  spec before = history.after(at)
-  spec after = history.after(at + 1)
-
-  require 0 <= at < history.events.size
-
-  claim after.has_gone_back
-    == (history.is_frame_behind(at) or (before.has_gone_back and not history.is_accepted(at)))
-  claim if history.is_frame_behind(at) { not after.is_live() }
-
-  if history.events[at].request is :frame(counter) and counter < lap(before.receiver) {
-    successor_wraps(before.receiver.config, counter)
-  }
-}
