@@ -6,4 +6,5 @@ import ./seqguard {
 
 part proofs/numbering
 part proofs/receiver/frames, proofs/receiver/streams
-part proofs/connection/histories, proofs/connection/harms, proofs/connection/replays
+part proofs/connection/histories, proofs/connection/harms, proofs/connection/recovery
+part proofs/connection/timeouts, proofs/connection/replays
