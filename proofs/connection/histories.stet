@@ -1,6 +1,6 @@
-// The rules of a supervised connection, for any calls at any times since it was made. They're
-// stated by what the caller gave and got back. A batch needs no case here, since it's proved to be
-// its frames one by one, or a poll.
+// The terms that a connection's rules share. A history is any calls at any times since it was made,
+// and the terms go by what the caller gave and got back. A batch needs no case here, since it's
+// proved to be its frames one by one, or a poll.
 
 part of proved
 
@@ -143,86 +143,4 @@ spec fn History.fault(self, at: Int) -> Cause? {
     :ok if decision.missing > 0 and @missing_sum(at + 1) > @settings.budget => :budget
     :ok | :repeated => none
   }
-}
-
-// The connection's own counts are those of its history, however large these grow.
-proof fn connection_follows(history: History, count: Int) {
-  spec connection = history.after(count)
-  spec last_ok = history.last_ok(count)
-
-  require 0 <= count <= history.events.size
-  decreases count
-
-  claim connection.settings.timeout == history.timeout(count)
-  claim connection.settings.run == history.settings.run
-    and connection.settings.budget == history.settings.budget
-    and connection.settings.config == history.settings.config
-    and connection.receiver.config == history.settings.config
-  claim connection.last_call_time == if count == 0 { 0 } else { history.events[count - 1].now }
-  claim connection.last_ok_time
-    == if last_ok < 0 { none } else { some(history.events[last_ok].now) }
-  claim connection.clean_frames == min(history.clean_frames(count), history.settings.run)
-  claim connection.budget_left == max(history.settings.budget - history.missing_sum(count), 0)
-
-  if count > 0 { connection_follows(history, count - 1) }
-}
-
-// What each call does to the state. It's live exactly when the rules say so, so a connection that
-// never went live wouldn't do.
-pub proof fn state_follows_rules(history: History, at: Int) {
-  spec before = history.after(at)
-  spec after = history.after(at + 1)
-  spec has_clean_run = history.clean_frames(at + 1) >= history.settings.run
-
-  require 0 <= at < history.events.size
-
-  claim history.is_accepted(at)
-    == (history.events[at].request is :acknowledge and not before.is_live() and has_clean_run)
-
-  claim after.cause
-    == if history.is_accepted(at) {
-      none
-    } else if before.is_live() {
-      history.fault(at)
-    } else {
-      before.cause
-    }
-
-  claim after.is_live() == (after.cause is none)
-  claim after.is_ready() == (not after.is_live() and has_clean_run)
-  claim history.is_acted_on(at) == (history.is_ok(at) and after.is_live())
-
-  connection_follows(history, at)
-  connection_follows(history, at + 1)
-}
-
-// Each frame gets the plain receiver's answer, and moves the receiver in the same way unless it's
-// behind.
-pub fn supervised_frame(edit connection: Connection, counter: u64, now: u64) -> Decision {
-  spec before = (old connection).receiver
-
-  claim before.outcome_at([counter], 0)
-    == Outcome { verdict: result.verdict, missing: result.missing }
-  claim if is_behind(before, counter) {
-    is_at(connection.receiver, counter)
-      and connection.receiver.repeats == 0
-      and connection.receiver.config == before.config
-  } else {
-    connection.receiver == before.state_after([counter], 1)
-  }
-
-  proof if counter < lap(connection.receiver) {
-    successor_wraps(connection.receiver.config, counter)
-  }
-
-  connection.classify(counter, now)
-}
-
-// Nothing else moves the receiver.
-pub proof fn only_frames_move_receiver(history: History, at: Int) {
-  require 0 <= at < history.events.size
-
-  claim history.after(0).receiver == Receiver(history.settings.config)
-  claim history.events[at].request is :frame(_)
-    or history.after(at + 1).receiver == history.after(at).receiver
 }

@@ -1,14 +1,36 @@
-// What must never happen to a plant, whatever calls a supervised connection has had.
+// What a frame means to a connection, and which frames a live one lets by.
 
 part of proved
 
-// After any call, an acknowledgement at that same time is accepted exactly when it reads as ready.
-pub proof fn ready_means_accepted(history: History, at: Int) {
-  spec connection = history.after(at + 1)
+// Each frame gets the plain receiver's answer, and moves the receiver in the same way unless it's
+// behind.
+pub fn supervised_frame(edit connection: Connection, counter: u64, now: u64) -> Decision {
+  spec before = (old connection).receiver
 
+  claim before.outcome_at([counter], 0)
+    == Outcome { verdict: result.verdict, missing: result.missing }
+  claim if is_behind(before, counter) {
+    is_at(connection.receiver, counter)
+      and connection.receiver.repeats == 0
+      and connection.receiver.config == before.config
+  } else {
+    connection.receiver == before.state_after([counter], 1)
+  }
+
+  proof if counter < lap(connection.receiver) {
+    successor_wraps(connection.receiver.config, counter)
+  }
+
+  connection.classify(counter, now)
+}
+
+// Nothing else moves the receiver.
+pub proof fn only_frames_move_receiver(history: History, at: Int) {
   require 0 <= at < history.events.size
 
-  claim connection.is_ready() == accepts_acknowledgement(connection, history.events[at].now)
+  claim history.after(0).receiver == Receiver(history.settings.config)
+  claim history.events[at].request is :frame(_)
+    or history.after(at + 1).receiver == history.after(at).receiver
 }
 
 // Exactly which frames a live connection lets by, whoever sent them and whenever. A restart or a
