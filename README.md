@@ -1,57 +1,10 @@
 # seqguard
-A protection counter classifier for a field bus's safety layer. Give it each received frame's wrapping counter, and it says whether the frame is ok, repeated, wrong-sequence or lost, and how many frames are presumed missing before it.
+This package is for the safety layer of a field bus. From each received frame's wrapping counter, it says whether the frame is ok, repeated, wrong-sequence or lost, and how many frames are presumed missing before it.
 
-A plain `Receiver` only gives those verdicts. To protect a plant, use a [supervised `Connection`](#supervising-a-connection), which also sees silence, holds safe after a fault, and says which frames to act on.
-
-Add it to a program with `stet add DIR plant/seqguard`, where DIR is this folder.
-
-```stet
-import plant/seqguard { Config, Outcome, Receiver }
-
-fn main() {
-  var receiver = Receiver(Config(width: 4, tolerance: 2, max_repeats: 1))
-
-  // One frame at a time. Only an ok frame should be acted on.
-  if receiver.classify(15).verdict is :ok { Console.print("act on it") }
-
-  // Or a batch, with room for exactly one outcome for each counter.
-  var outcomes = [Outcome { verdict: :lost }; 4]
-  receiver.classify_batch([0, 0, 2, 7], edit outcomes)
-  for outcome in outcomes { Console.print("{outcome.verdict.name} {outcome.missing}") }
-}
-```
-That prints:
-```text
-act on it
-ok 0
-repeated 0
-ok 1
-lost 4
-```
-
-## The rules
-`width` is 1 to 64 bits, and a *lap* is 2^width frames. `tolerance` is the most frames that one gap may skip, and has to be under half a lap. `Config` fails on anything else. `max_repeats` is how many times a frame may arrive again.
-
-| Compared with the newest frame, the counter is | Verdict | Missing | The receiver |
-|-|-|-|-|
-| The first one to arrive, or the next in order | `:ok` | 0 | Moves to it |
-| Ahead, skipping at most `tolerance` frames | `:ok` | Those skipped | Moves to it |
-| Further ahead, by up to half a lap | `:lost` | Those skipped | Moves to it |
-| The same, up to `max_repeats` times | `:repeated` | 0 | Counts the repeat |
-| The same, more often than that | `:wrong_sequence` | 0 | Stays as it was |
-| Behind, by less than half a lap | `:wrong_sequence` | 0 | Stays as it was |
-| Too large for the width, even if it's the first | `:wrong_sequence` | 0 | Stays as it was |
-
-Each call updates the `Receiver` in place, so [don't classify on a copy](#many-connections-and-copies). Its fields `has_started`, `expected` and `repeats` can be read. `expected` means nothing until it has started. No fault latches, so the controller has to remember one. Make a new `Receiver` when the sender restarts.
-
-## What a counter can't tell you
-- **A long outage.** Silence and whole laps don't show at all. An outage that skips half a lap or more may never be called lost: its frames can be wrong-sequence until the counter comes round, and then ok with nothing missing. So treat wrong-sequence as a fault too, keep a watchdog timer that only ok frames reset, and choose a width whose half lap outlasts it.
-- **A very old frame.** One that's half a lap old or more may look new, and be ok. A watchdog won't notice, since the other frames keep coming. So half a lap also has to outlast the longest that the bus can hold a frame back.
-- **A stray counter.** The receiver moves to the first counter that it gets, and to a lost one. If that was corrupt or left over from before a restart, the real frames are refused until they pass it, which can take half a lap. Make a new `Receiver` to recover.
-- **Any loss, at the largest tolerance.** With a tolerance of half a lap less one, no frame is ever called lost. A width of 1 allows no other.
+Its main job is to supervise a connection. A `Connection` watches the counters and the time, says which frames to act on, and holds safe after any fault. Before you rely on it, read [what a counter can't tell you](#what-a-counter-cant-tell-you).
 
 ## Supervising a connection
-A `Connection` is *live* or *safe*. Any fault makes it safe, and it only goes live after a clean run of frames and then an acknowledgement. Give each call the time, in ticks of your own clock.
+In an empty folder, make a program with `stet new . tool empty`, and add the package with `stet add DIR plant/seqguard`, where DIR is this package's folder. Then put this in src/main.stet, and run it with `stet run`.
 
 ```stet
 import plant/seqguard { Config, Connection, Decision, Settings }
@@ -87,30 +40,49 @@ live
 act on it
 hold the outputs safe: timeout
 ```
-demo/main.stet is a small supervised controller, which `stet build demo/main.stet -o tmp/demo && tmp/demo` builds and runs.
+For a small controller that drives a valve, run `stet build demo/main.stet -o tmp/demo && tmp/demo` in the package's folder.
 
-Times and the three new settings go up to 2^64 − 1. `Settings` fails with `:zero_timeout` or `:zero_run` if that one is 0. Each frame's `Decision` has its `verdict`, its `missing` count, and `should_act`, which is true only if the frame is ok and the connection is live after it. An empty batch is a poll.
+### Verdicts
+A *lap* is 2^`width` frames, after which the counter is back where it was. Each frame is compared with the *newest* one.
 
-`is_live()`, `is_ready()`, `has_gone_back` and `cause` give the state as of the last call. `cause` is none while it's live, and otherwise the first of these since it was last live. Every call checks the time before anything else, and then carries on.
+| The counter is | Verdict | Missing | It becomes the newest |
+|-|-|-|-|
+| The first to arrive, or the next in order | `:ok` | 0 | Yes |
+| Ahead, skipping at most `tolerance` frames | `:ok` | Those skipped | Yes |
+| Further ahead, by up to half a lap | `:lost` | Those skipped | Yes |
+| The same, up to `max_repeats` times | `:repeated` | 0 | No |
+| The same, more often than that | `:wrong_sequence` | 0 | No |
+| *Behind*, by less than half a lap | `:wrong_sequence` | 0 | Yes, except in a [plain receiver](#the-plain-receiver) |
+| Too large for the width, even if it's the first | `:wrong_sequence` | 0 | No |
 
-| Cause | When |
+Each newest frame starts with no repeats counted. A frame's `Decision` has its `verdict`, its `missing` count and `should_act`, which is true only if the frame is ok and the connection is live after it. A batch means the same as its frames one by one, and an empty batch is a poll.
+
+### Faults and recovery
+A connection is either *live* or *safe*. It begins safe, and any *fault* makes it safe again. Every call takes the time, in ticks of your own clock, and checks that before it carries on.
+
+| Cause | Why it's safe |
 |-|-|
-| `:start_up` | The connection is new |
-| `:clock` | The time is earlier than the previous call's. Later calls are compared with this new time |
-| `:timeout` | More than `timeout` ticks have passed since the last ok frame, if there has been one |
-| `:lost` or `:wrong_sequence` | A frame gets that verdict |
-| `:budget` | The missing counts of ok frames add up to more than `budget`. That frame is ok, but isn't acted on |
+| `:start_up` | The connection is new. |
+| `:clock` | The time is earlier than the previous call's. Later calls are compared with this new time. |
+| `:timeout` | More than `timeout` ticks have passed since the last ok frame, if there has been one. |
+| `:lost` or `:wrong_sequence` | A frame got that verdict. |
+| `:budget` | The missing counts of ok frames add up to more than `budget`. That frame is ok, but isn't acted on. |
 
-- **A clean run** is complete once `run` frames in a row are ok with nothing missing, and that clears the budget's sum. A repeated frame neither counts nor breaks it. Any gap or fault starts it again, even while safe. After a clock or timeout fault, the same call's frames count towards the new run.
-- **Acknowledging.** A safe connection is *ready* while its clean run is complete and unbroken, and `acknowledge` then makes it live. At any other time it's `:refused` and forgotten, also when the connection is already live.
-- **Finding the sender again.** Verdicts follow the plain receiver's table, except that a frame that's behind becomes the newest, with no repeats counted. It's still wrong-sequence, but an old frame can then be ok again. So there's no need for a new `Connection` after a restart or a stray counter. Later gaps are counted from that frame, so **frames that did arrive may be reported as missing**. At a tolerance of 2, the 13 in 10, 11, 12, 9, 13 is lost with 3 missing. The connection is safe by then.
+It takes two steps to go live.
+1. **A clean run** is complete once `run` frames in a row are ok with nothing missing, and that clears the budget's sum. A repeated frame neither counts nor breaks it. Any gap or fault starts it again, even while safe. After a clock or timeout fault, the same call's frames count towards the new run.
+2. **An acknowledgement** makes the connection live if it's *ready*, which means that it's safe and its clean run is complete and unbroken. At any other time, even while it's live, `acknowledge` is `:refused` and forgotten.
 
-### Before you acknowledge
-**Look at `has_gone_back` as well as the cause.** Only the first cause is kept, so after a timeout, a replay reads as ready with the cause `:timeout`, just as a harmless outage does. `has_gone_back` is true once any frame has been behind, live or safe, alone or in a batch. Nothing else sets it, not even one repeat too many or a counter that's too large. It stays true until an acknowledgement is accepted, so it's never true while the connection is live.
+`is_live()`, `is_ready()`, `cause` and `has_gone_back` give the state as of the last call. `cause` is none while it's live, and otherwise the first cause since it was last live. `has_gone_back` is true once any frame has been behind, live or safe, and stays true until an acknowledgement is accepted. Nothing else sets it, not even one repeat too many or a counter that's too large.
 
-It only informs, and blocks no acknowledgement. If it's true, have the operator find out why before going on. Read it again just before you call `acknowledge`, since a replay may have begun after the operator looked.
-- **True doesn't say why.** A replay, a restart, one late frame and the real frames after a stray counter all set it, and so can an outage of half a lap or more. Nor does it say whether a replay is over.
-- **False doesn't show that the frames are new.** It misses a restart or a replay whose counters look ahead or repeated, as those that are half a lap old or more can. It misses old frames that come in order for the first time, as from a stalled queue, or to a new `Connection`. And once a replay has been acknowledged, the rest of it doesn't set it again.
+### Choosing the settings
+`Config` fails unless the width is 1 to 64 bits and the tolerance is under half a lap. `Settings` fails with `:zero_timeout` or `:zero_run` if that one is 0. Times and the other settings go up to 2^64 − 1.
+
+- **`width`** should make half a lap outlast both the longest timeout that you'll set and the longest that the bus can hold a frame back.
+- **`tolerance`** should be far below half a lap. At half a lap less one, no frame is ever called lost, and a width of 1 allows no other.
+- **`max_repeats`** should cover the bus's own retries, and the times that you may read one frame again before the next is sent. Repeats don't hold off the timeout.
+- **`timeout`** has to be longer than `tolerance` + 1 of the sender's periods, plus jitter, or a tolerated gap will trip it. With one of your cycles and the time that the outputs need, it has to fit in the time that the plant can safely run with no new frame. Use a clock that never wraps or steps back.
+- **`run`** should be longer than the most old frames that the bus can store and deliver in order. Keep it short enough that a healthy bus often manages it, since only a clean run clears the budget.
+- **`budget`** lets a live connection lose up to `budget` frames in every `budget` + `run` + 1, so a short run with a large budget lets a poor bus through. Below `tolerance`, one tolerated gap can trip it, and at 0 any gap does.
 
 ### Changing the timeout
 `change_timeout` gives a running connection another timeout, as for a sender that slows down while its machine is idle. The other settings stay fixed.
@@ -145,12 +117,12 @@ production
 live, with a timeout of 10
 ```
 - **It checks the time first,** against the old timeout, so a longer one that comes too late doesn't save the connection.
-- **A timeout of 0 is `:refused`,** and the old one stays. Any other, up to 2^64 − 1, is `:accepted`, live or safe. It's in force at once, shows in `settings.timeout`, and is counted from the last ok frame and not from the change.
-- **The change isn't itself a fault,** with the exception below. A live connection stays live, and a safe one keeps its cause. The clean run, readiness, the budget's sum, the newest frame and its repeats all carry over.
-- **A new timeout that has already passed is a timeout fault** in that call, though the change is still accepted. A live connection trips with the cause `:timeout`. A safe one keeps its cause and starts its clean run again, so it's no longer ready. After an ok frame at 2, a change to 3 is no fault at time 5, and is one at time 6.
+- **A timeout of 0 is `:refused`,** and the old one stays. Any other is `:accepted`, live or safe. It's in force at once, and is counted from the last ok frame and not from the change.
+- **A new timeout that has already passed is a timeout fault** in that call, though the change is still accepted. So a live connection trips, and a ready one is no longer ready. After an ok frame at 2, a change to 3 is no fault at time 5, and is one at time 6.
+- **Otherwise everything carries over,** including the cause, the clean run, readiness, the budget's sum, the newest frame and its repeats.
 
 ### Many connections, and copies
-**A copy of a `Receiver` or a `Connection` is separate,** and the original never learns what the copy was given. A helper that's declared `-> Connection` returns a copy, so classifying on its result can act on the same frame again and again, and forgets every fault. The compiler may not warn you. Update each one where it's kept: by its index, with `for edit`, or through a helper that's declared `-> edit Connection`.
+**A copy of a `Connection` or a `Receiver` is separate,** and the original never learns what the copy was given. A helper that's declared `-> Connection` returns a copy, so classifying on its result can act on the same frame again and again, and forgets every fault. The compiler may not warn you. Update each one where it's kept: by its index, with `for edit`, or through a helper that's declared `-> edit Connection`.
 
 ```stet
 import plant/seqguard { Config, Connection, Settings }
@@ -192,92 +164,106 @@ hold 1 safe: timeout
 hold 2 safe: start_up
 ```
 
-### What supervising can't tell you
-- **A restart or a replay can go unseen,** as the next section describes.
-- **A replay can't be told from a restart.** If either trips the connection, it can then make a clean run. If someone acknowledges during a replay, the old frames are acted on, even those that were acted on before. So acknowledge only once the cause and `has_gone_back` are understood, and never on every cycle or for as long as a button is held. Keeping out an attacker takes authenticated frames too.
-- **Time only passes when you call.** Silence isn't seen without a poll, or if your clock stops. A frame counts as arriving at its call's time, however long it waited in a queue.
-- **A frame that's half a lap old or more** may still look new, and be acted on.
+## The plain receiver
+A `Receiver` only gives verdicts. It has no clock and remembers no fault, so your controller has to do both jobs: treat wrong-sequence as a fault just as you do lost, and keep a watchdog timer that only ok frames reset.
 
-### Restarts and replays that go unseen
-A connection has only counters and times to go by. It stays live through a restart or a replay exactly when the clock doesn't go back, and each frame comes within the timeout of the last ok one, with a counter that's one of these:
-- The next in order.
-- Ahead, skipping no more than `tolerance` frames, and no more than the budget has left.
-- The newest frame's own, with a repeat still allowed.
+```stet
+import plant/seqguard { Config, Outcome, Receiver }
 
-The first two kinds are acted on, with no acknowledgement. At a width of 8 and a tolerance of 2, a prompt restart from 0 can go unseen after 253, 254, 255 or 0. At a width of 4, that's 4 of the 16 counters. Replayed frames fit in the same way if they're nearly or exactly a whole number of laps old. On a connection that's already safe, such frames are no fault either.
+fn main() {
+  var receiver = Receiver(Config(width: 4, tolerance: 2, max_repeats: 1))
 
-**The sure remedy for a restart is silence: after one, the sender stays silent for longer than the timeout.** The connection is then safe whatever counter comes next, even if you didn't poll, and needs a clean run and an acknowledgement. The connection has to see that silence, so go by the longest timeout that you'll set, and add the longest that the bus can hold a frame back. That doesn't stop a replay, which needn't keep silent.
+  // One frame at a time. Only an ok frame should be acted on.
+  if receiver.classify(15).verdict is :ok { Console.print("act on it") }
 
-### Choosing the settings
-- **`timeout`** has to be longer than `tolerance` + 1 of the sender's periods, plus jitter, or a tolerated gap will trip it. With one of your cycles and the time that the outputs need, it has to fit in the time that the plant can safely run with no new frame. Use a clock that never wraps or steps back, since that's a fault.
-- **The timeout limits only silence, and not a value's age.** If a sender makes a frame every tick and a queue hands one over every 10, a timeout of 10 never trips, and the thousandth is acted on about 9,000 ticks late. No setting limits that. To limit age, a plant also needs each frame to carry the time when its value was made, on a clock that's kept in step with yours, or to echo a recent time that you sent. Drop a frame that's too old before you classify it, and poll instead, so that a backlog becomes silence. A value in use can then be as old as that limit plus the timeout, one of your cycles and the time that the outputs need.
-- **`width`** should make half a lap outlast both the longest timeout that you'll set and the longest that the bus can hold a frame back. Keep `tolerance` far below half a lap.
-- **`run`** is the evidence that you want before a restart. Make it longer than the most old frames that the bus can store and deliver in order, and short enough that a healthy bus often manages it, since only a clean run clears the budget.
-- **`budget`** is how many frames may go missing between clean runs. So a connection that stays live can lose up to `budget` frames in every `budget` + `run` + 1, and a short run with a large budget lets a poor bus through. Below `tolerance`, one tolerated gap can trip it, and at 0 any gap does.
-- **`max_repeats`** should cover the bus's own retries, and the times that you may read one frame again before the next is sent. Repeats don't hold off the timeout.
+  // Or a batch, with room for exactly one outcome for each counter.
+  var outcomes = [Outcome { verdict: :lost }; 4]
+  receiver.classify_batch([0, 0, 2, 7], edit outcomes)
+  for outcome in outcomes { Console.print("{outcome.verdict.name} {outcome.missing}") }
+}
+```
+That prints:
+```text
+act on it
+ok 0
+repeated 0
+ok 1
+lost 4
+```
+You can read its fields `has_started`, `expected` and `repeats`, though `expected` means nothing until it has started.
+
+## What a counter can't tell you
+The package has only counters and times to go by, and takes both as given. A corrupted counter is for your checksum to catch, and keeping out an attacker takes authenticated frames too.
+
+**Half a lap is as far as it can see.** The *half-lap limit* is that each frame is less than half a lap behind the newest one so far, or at most half a lap ahead of it. The package can't check that, so choose a wide enough counter. Past the limit, the missing counts may be wrong, and whole laps don't show at all.
+- A frame that's half a lap old or more may look new, and be acted on. No timeout notices, since the other frames keep coming.
+- An outage of half a lap or more may never be called lost. A plain receiver can call its frames wrong-sequence until the counter comes round, and then ok with nothing missing.
+
+**It can't tell how old a frame is.** A frame counts as arriving at its call's time, and silence isn't seen without a poll, or if your clock stops. So the timeout limits only silence, and no setting limits a value's age. If a sender makes a frame every tick and a queue hands one over every 10, a timeout of 10 never trips, and the thousandth is acted on about 9,000 ticks late.
+
+To limit age, have each frame carry the time when its value was made, on a clock that's kept in step with yours, or echo a recent time that you sent. Drop a frame that's too old before you classify it, and poll instead, so that a backlog becomes silence. A value in use can then be as old as that limit plus the timeout, one of your cycles and the time that the outputs need.
+
+**A restart or a replay can go unseen.** A connection stays live exactly when the clock doesn't go back, and each frame comes within the timeout of the last ok one, with a counter that's one of these:
+- It's the next in order.
+- It's ahead, skipping no more than `tolerance` frames, and no more than the budget has left.
+- It's the newest frame's own, with a repeat still allowed.
+
+The first two kinds are acted on with no acknowledgement, and such frames are no fault on a safe connection either. At a width of 8 and a tolerance of 2, a prompt restart from 0 can go unseen after 253, 254, 255 or 0. At a width of 4, that's 4 of the 16 counters. Replayed frames fit in the same way if they're nearly or exactly a whole number of laps old.
+
+The sure remedy for a restart is for the sender to stay silent afterwards for longer than the timeout. The connection is then safe whatever counter comes next, even if you didn't poll. It has to see that silence, so go by the longest timeout that you'll set, and add the longest that the bus can hold a frame back. That doesn't stop a replay, which needn't keep silent.
+
+**It can't tell which side of a jump is the real stream.** A corrupt or leftover counter becomes the newest if it comes first or is lost, which leaves the real frames behind, as a restart can.
+- A plain receiver refuses the real frames until they pass it, which can take half a lap. Make a new `Receiver` to recover, and whenever the sender restarts.
+- A connection goes safe and follows the frame that's behind, so you don't need a new one. But old frames can then be ok again, and frames that did arrive may be reported as missing. At a tolerance of 2, the 13 in 10, 11, 12, 9, 13 is lost with 3 missing.
+
+**A replay looks like a restart, and can make a clean run.** If someone acknowledges during one, the old frames are acted on, even those that were acted on before. So never acknowledge on every cycle, or for as long as a button is held. Have the operator understand both the cause and `has_gone_back` first, since a replay that follows a timeout still has the cause `:timeout`. `has_gone_back` blocks nothing, so read it again just before you call `acknowledge`, in case a replay began after the operator looked.
+- True doesn't say why, or whether a replay is over. A replay, a restart, one late frame and the real frames after a stray counter all set it, and so can an outage of half a lap or more.
+- False doesn't show that the frames are new. It misses a restart or a replay whose counters look ahead or repeated. It misses old frames that come in order for the first time, as from a stalled queue, or to a new `Connection`. And once a replay has been acknowledged, the rest of it doesn't set it again.
 
 ## Speed
-`classify` handles a frame that's in order with one comparison. `classify_batch` tests up to 64 frames at once with vector instructions, and runs the state machine only on those that are out of order, or on all of them if many are. So if you have more than eight frames in hand, pass them as a batch. `classify_in_full` and `classify_batch_in_full` are the full state machine, for reference.
+`classify` and `classify_batch` take a short path for frames that are in order, and a batch is tested up to 64 frames at once with vector instructions. So if you have more than eight frames in hand, pass them as a batch. `classify_in_full` and `classify_batch_in_full` are the full state machine, for reference.
 
-These are nanoseconds a frame for one long stream, on one x86-64 server with AVX-512.
+These are nanoseconds a frame, from one run of `stet build bench/main.stet -o tmp/bench && tmp/bench` on an x86-64 server with AVX-512. The six calls in each column took turns, so they met the same load.
 
-| Frames that are faulty, at random | `classify_batch` | `classify` | The full machine |
-|-|-|-|-|
-| None | 0.2 | 1.2 | 1.8 |
-| 1 in 100 | 0.6 | 1.6 | 1.9 |
-| Half | 3.1 | 6.4 | 4.3 |
+| Call | 1,000 frames in order | 1 in 100 out of order | Half out of order | A long replay |
+|-|-|-|-|-|
+| `Connection.classify_batch` | 0.3 | 1.5 | 10.0 | 0.4 |
+| `Connection.classify` | 2.3 | 2.4 | 9.3 | 2.3 |
+| A connection's full machine | 2.9 | 3.0 | 6.7 | 2.9 |
+| `Receiver.classify_batch` | 0.2 | 0.4 | 2.6 | 6.5 |
+| `Receiver.classify` | 1.0 | 1.0 | 5.2 | 3.1 |
+| A receiver's full machine | 1.6 | 1.5 | 3.8 | 1.0 |
 
-Random faults aren't a batch's worst case. A long run of late frames, as in a replay or after a sender restarts, took 5.1 ns a frame in `classify_batch`, 2.6 in `classify` and 1.1 in the full machine. Allow for that in a cycle's time.
+The short path can be slower than the full machine when many frames are out of order, so allow for that in a cycle's time. A replay or a restart can be slow for a plain receiver, which finds every frame late, while a connection follows the first and finds the rest in order. A busy server can take twice as long as the table shows.
 
-A `Connection` has the same four calls. Its `classify_batch` accepts up to 64 frames at once if they're all in order, and otherwise takes those one by one. These times are from a busy server, on which a plain receiver took about twice those above.
-
-| Supervised, with faults at random | `classify_batch` | `classify` | The full machine |
-|-|-|-|-|
-| None | 0.6 | 5.6 | 7.8 |
-| 1 in 100 | 3.8 | 6.3 | 8.5 |
-| Half | 22 | 21 | 16 |
-
-To measure yours, run `stet build bench/main.stet -o tmp/bench && tmp/bench`. bench/controller.stet is built the same way, and times a controller that serves 1,024 connections with single frames and short batches. There a frame took 2.2 to 3.5 ns, as the server's load varied. About half of that was the controller's own loop and its reading of the outcomes.
+bench/controller.stet is built the same way, and times 1,024 plain receivers with single frames and short batches. There a frame took 1.7 ns, including the controller's own loop and its reading of the outcomes.
 
 ## What's proved
-These hold for a plain receiver at every width and setting, whatever counters arrive.
-- `classify` and `classify_batch` give exactly the verdicts, missing counts and final state that the full state machine gives frame by frame, however a stream is cut into single frames and batches.
-- Once the first frame has come, `classify` skips the state machine for a frame that's in order, and `classify_batch` for a batch that's all in order.
-- A verdict is lost exactly when its missing count is past the tolerance.
-- Between one ok or lost frame and the next there are at most `max_repeats` repeated verdicts.
-- A counter that's too large for the width is wrong-sequence, and changes nothing.
-- Classifying a frame or a batch always ends, and can't panic if the batch has as many outcomes as counters. So a program that says `must not panic` can use the package.
-- `Config` accepts exactly the settings described above, and keeps them as given. Its error names the bad width, or else the largest tolerance that it would accept.
+The proofs cover every width and setting, and any counters and times. proved.stet says where each rule's claim is. The other source files at the top are the code that ships, and proofs/ holds only proofs.
 
-These also hold for a plain receiver, from when it's new, and are about the frames that the sender really sent (proved.stet and streams.stet). Gaps, repeats and late frames may be mixed in any way, across any wrap, within the half-lap limit below.
-- Each frame gets the table's verdict and missing count. So a frame in order is ok, a gap is counted exactly, and a repeated or late frame is never ok.
-- No frame is ok twice, and an ok frame is newer than every frame that arrived before it.
-- The missing counts add up to the frames that were skipped: those between the first and the newest that never came, or only came after a newer one.
+These hold for both a connection and a plain receiver.
+- `classify` and `classify_batch` give exactly the answers and final state that the full state machine gives frame by frame. Once the first frame has come, they skip that machine for a frame in order, or a batch that's all in order.
+- A verdict is lost exactly when its missing count is past the tolerance. A counter that's too large is wrong-sequence, and doesn't become the newest.
+- Classifying, polling, acknowledging and changing the timeout always end, and can't panic if a batch has as many answers as counters. So a program that says `must not panic` can use the package.
+- `Config` and `Settings` accept exactly the settings described above, and keep them as given. An error names the bad width, the largest tolerance that would do, or the setting that's 0.
 
-These hold for a supervised connection, with any settings and any calls at any times (histories.stet and harms.stet).
-- From start-up or any fault, no frame is acted on until there has been a fresh clean run and then an acknowledgement.
-- No call leaves a connection live more than the timeout after its last ok frame. After a change, that's the new timeout.
-- A frame leaves a live connection live exactly as [listed above](#restarts-and-replays-that-go-unseen). After a silence that's longer than the timeout, no frame is acted on without a new clean run and an acknowledgement, whatever its counter.
-- Changing the timeout never makes a safe connection live, and never alters any frame's verdict or missing count.
-- A change is refused only if the new timeout is 0. Any other is kept as given, and no other setting changes.
-- While it stays live, the frames acted on only go forward, so none is acted on twice. This needs the half-lap limit below, but only while it's live.
+These hold for a connection.
+- Its cause, its readiness, `has_gone_back`, each acknowledgement's answer and each frame's decision are exactly what the rules above say. So it does go live, it never trips without a fault, and a live one lets by just the three kinds of frame that are listed above.
+- From start-up or any fault, no frame is acted on until there has been a fresh clean run and then an acknowledgement. That includes a silence that's longer than the timeout, whatever counter follows it.
+- No call leaves it live more than the timeout after its last ok frame. After a change, that's the new timeout.
 - After any call, an acknowledgement at that same time is accepted exactly when it reads as ready.
-- It reads as gone back exactly when a frame has been behind since it was last live, or since start-up if it never was.
-- Across faults and recoveries too, the frames acted on only go forward, unless it was acknowledged while it read as gone back. This needs the half-lap limit for all the frames in between.
-- Its cause, whether it's ready, each acknowledgement's answer, and each frame's verdict, missing count and `should_act` are exactly what the rules above say. So it does go live, and never trips without a fault. Shortening the timeout to one that has already passed counts as a fault, live or safe.
-- `classify` and `classify_batch` give exactly the answers and final state that the full state machine gives frame by frame, and an empty batch is a poll. Once the first frame has come, they skip that machine for a frame in order, or a batch that's all in order.
-- Every call ends, and can't panic if a batch has as many decisions as counters.
-- `Settings` refuses just a timeout or a run of 0, says which, and keeps the rest as given.
+- Changing the timeout never makes a safe one live, and never alters a frame's verdict or missing count. Only 0 is refused, any other timeout is kept as given, and no other setting changes.
+- The frames acted on only go forward, so none is acted on twice, while it stays live. That holds across faults and recoveries too, unless it was acknowledged while it read as gone back. Both need the half-lap limit for the frames in between.
 
-**Where the proofs stop.**
-- **The half-lap limit.** The rules about real frames assume that each is less than half a lap behind the newest one so far, or at most half a lap ahead of it. The package can't check that. Once a frame is further out, an old frame may be ok again or be acted on, and the missing counts may be wrong.
-- **Counters and times are taken as given.** A corrupted counter is for your checksum to catch, and the timeout is only as good as your clock and your polling.
-- **A supervised connection follows a frame that's behind,** so the plain receiver's rules about real frames don't carry over to it. After such a frame, old ones can be ok again and make the clean run. Once that's acknowledged, a frame can be acted on for the second time.
+These hold for a plain receiver, from when it's new, however its stream is cut into single frames and batches. They don't carry over to a connection once it has followed a frame that's behind. All but the first are about the frames that the sender really sent, and need the half-lap limit.
+- Between one ok or lost frame and the next, there are at most `max_repeats` repeated verdicts.
+- Each frame gets the table's verdict and missing count, across any wrap. So a frame in order is ok, a gap is counted exactly, and a repeated or late frame is never ok.
+- No frame is ok twice, and an ok frame is newer than every frame that arrived before it.
+- The missing counts add up to the frames that were skipped, which are those between the first and the newest that never came, or only came after a newer one.
 
 ## What's checked or only tested
-- That a batch has as many outcomes or decisions as counters is checked on every call, and a mismatch panics. Tests show that it does, and for a plain receiver in an optimized program too.
+- That a batch has as many answers as counters is checked on every call, and a mismatch panics. Tests show that it does, and for a plain receiver in an optimized program too.
 - The compiler checks that classifying, polling, acknowledging and changing the timeout never allocate or free, in this package's build and in two test programs that import it. It checks your program only if you put `claim never allocates` and `claim never frees` on the function that calls the package. It doesn't check a JavaScript build.
-- The wording of the errors, and the demo, are only tested. The advice on settings is neither proved nor tested.
-- The times above, and so what the vector instructions gain, are only measured by hand.
+- The wording of the errors and the demo are only tested, and the speeds are only measured by hand. The advice on settings and on limiting age is neither proved nor tested.
 
-The tests also compare streams and supervised calls with separate models of the rules, at settings of all sizes, and clean and noisy batches with the full state machine. `stet test --scripts` adds the package to new programs. Four are the examples above, whose output is compared with this page. Others compare optimized builds, with and without AVX-512, with the full state machine on 28 million plain frames and 23 million supervised ones.
+`stet prove` checks the proofs. `stet test` compares the package with separate models of the rules, and its short path with the full state machine. `stet test --scripts` also runs this page's four examples and checks what they print, and compares optimized builds, with and without AVX-512, with the full state machine on 28 million plain frames and 23 million supervised ones.
